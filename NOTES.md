@@ -1,0 +1,15 @@
+# Notes
+
+## Open questions
+- **Should a core that has moved on to another address space be interrupted?** SPEC.md puts work off only for idle cores. So a busy core that has run the space since its last full flush is interrupted, though its work could safely wait for its next switch.
+- **Who keeps the page tables?** SPEC.md's inputs have no mappings, so the simulator does, and a miss calls its walk. It has to change its table before it completes an unmapping, or the walk brings the old translation back.
+- **Does a shootdown take time?** Here it's one step, in which every interruption is sent and handled. The window for stale translations lies between `unmap` and `complete`.
+
+## Rules that must always hold
+1. Once an unmapping completes, no core can use the old translation, even one that slept through it.
+2. A recycled tag never exposes its previous owner's entries.
+3. A core that hasn't run an address space since its last full flush is never interrupted on that space's behalf.
+4. An idle core is never interrupted, and a batch interrupts a busy one at most once.
+5. Every interruption sent is reported.
+
+## Other rules
