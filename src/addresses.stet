@@ -11,6 +11,9 @@ pub type Page = Int where 0 <= it < page_count
 // What a page translates to. It's never looked into, so it can carry permission bits too.
 pub type Frame = u64
 
+// The simulator's own name for an address space, such as a process id or a page table's address.
+pub type Space = distinct u64
+
 // Marks the entries of one address space in one core's buffer. 0 is kept for empty entries.
 pub type Tag = Int where 1 <= it <= max_tag
 

@@ -1,0 +1,14 @@
+// The shape of a machine.
+import ./addresses { max_tag }
+import ./buffer { max_entries }
+
+pub data Config {
+  cores: Size,
+  sets: Size = 16,  // In each core's buffer. A page's low bits choose its set.
+  ways: Size = 4,   // The entries in each set.
+  tags: Size = 8,   // How many address spaces a core's buffer can hold at once.
+}
+  where cores >= 1
+    and sets.is_power_of_two()
+    and 1 <= ways <= max_entries / sets
+    and 1 <= tags <= max_tag

@@ -1,0 +1,21 @@
+// What a machine tells its simulator.
+import ./addresses { Frame, Tag }
+
+// How an access ended. A miss and a fault both walked the page table, and a fault found nothing.
+pub type Access = hit(Frame) | miss(Frame) | fault
+
+pub fn Access.frame(self) -> Frame? {
+  match self {
+    :hit(frame) | :miss(frame) => frame
+    :fault => none
+  }
+}
+
+// What a core does to its buffer.
+pub type Work = nothing | flush
+
+// The tag that a switch gave its address space, and what the core had to do first.
+pub data Switch { tag: Tag, generation: Int, work: Work }
+
+// One core's totals, since the machine was made.
+pub data Counts { hits: Int = 0, misses: Int = 0, faults: Int = 0, flushes: Int = 0 }
