@@ -11,8 +11,8 @@ pub fn Access.frame(self) -> Frame? {
   }
 }
 
-// What a core does to its buffer.
-pub type Work = nothing | flush
+// What a core does to its buffer: nothing, this many single invalidations, or a full flush.
+pub type Work = nothing | invalidate(Size) | flush
 
 // The tag that a switch gave its address space, and what the core had to do first.
 pub data Switch { tag: Tag, generation: Int, work: Work }

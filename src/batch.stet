@@ -1,0 +1,67 @@
+// Invalidations that are waiting to be done, and the choice between doing them singly and flushing.
+import ./addresses { Space, Span }
+import ./reports { Work }
+
+pub data Invalidation { space: Space, span: Span }
+
+pub type Batch {
+  pub readonly limit: Size,  // The most pages that are worth invalidating singly.
+  pub readonly invalidations: List<Invalidation> = [],
+  pub readonly work: Work = :nothing,
+}
+  // The work that's reported is the work that's listed.
+  claim match @work {
+    :nothing | :flush => @invalidations.is_empty()
+    :invalidate(pages) => 1 <= pages <= @limit and pages == @listed_pages()
+  }
+
+pub fn Batch.new(limit: Size) -> Batch {
+  claim result.work == :nothing and result.limit == limit
+
+  Batch { limit }
+}
+
+pub fn Batch.add(edit self, space: Space, span: Span) {
+  // No page is ever left out, whether it's added now or was added before.
+  claim every page: Int {
+    if span.has(page) { @covers(space, page) }
+  }
+
+  claim every other: Space {
+    every page: Int {
+      if (old self).covers(other, page) { @covers(other, page) }
+    }
+  }
+
+  // A flush is chosen exactly when the limit has been passed.
+  claim (@work == :flush)
+    == (old @work == :flush or (old self).listed_pages() + span.count > @limit)
+  claim @limit == old @limit
+
+  if span.count == 0 { return }
+  pages = match @work {
+    :nothing => span.count
+    :invalidate(earlier) => earlier + span.count
+    :flush => return
+  }
+
+  if pages > @limit {
+    @add_flush()
+  } else {
+    @invalidations.push(Invalidation { space, span })
+    @work = :invalidate(pages)
+  }
+}
+
+fn Batch.add_flush(edit self) {
+  @invalidations.clear()
+  @work = :flush
+}
+
+// Whether doing this batch drops the page's entry.
+pub spec fn Batch.covers(self, space: Space, page: Int) -> Bool {
+  @work == :flush
+    or any listed in @invalidations { listed.space == space and listed.span.has(page) }
+}
+
+pub spec fn Batch.listed_pages(self) -> Int { @invalidations.sum(listed => listed.span.count) }
