@@ -13,3 +13,8 @@
 5. Every interruption sent is reported.
 
 ## Other rules
+- Tags belong to a core, so a space may have a different one on each. A space that has exited keeps its tag until that core's next full flush.
+- A core "might hold" a space's entries if it has run the space since its last full flush, which is all that a kernel could know. Its buffer isn't searched first.
+- A core that flushes while it's running a space has run that space since the flush.
+- A page that's unmapped twice in a batch counts as two invalidations, and one that no buffer has still counts.
+- A fault isn't cached, so mapping a new page needs no call.

@@ -5,9 +5,11 @@
 
 pub module
 
-import ./src/addresses
+import ./src/addresses { Span }
+import ./src/batch { Batch }
 import ./src/config as configs
-import ./src/core as cores { Core }
+import ./src/core { Core }
+import ./src/holders { Holders }
 import ./src/reports
 
 pub type Config = configs.Config
@@ -18,12 +20,22 @@ pub type Tag = addresses.Tag
 pub type Access = reports.Access
 pub type Work = reports.Work
 pub type Switch = reports.Switch
+pub type Interrupt = reports.Interrupt
+pub type Shootdown = reports.Shootdown
 pub type Counts = reports.Counts
 
-pub type Machine { cores: List<Core> }
+// The number of pages in an address space.
+pub const page_count = addresses.page_count
+
+pub type Machine {
+  pub readonly config: Config,
+  cores: List<Core>,
+  holders: Holders = Holders(),
+  batches: Map<Space, Batch> = Map(),  // The unmappings that haven't been completed.
+}
 
 pub fn Machine.new(config: Config) -> Machine {
-  Machine { cores: List.filled_by(config.cores, _ => Core(config)) }
+  Machine { config, cores: List.filled_by(config.cores, number => Core(number, config)) }
 }
 
 // Has a core run an address space. If the space has no tag there and none is free, the core flushes
@@ -31,7 +43,7 @@ pub fn Machine.new(config: Config) -> Machine {
 pub fn Machine.switch_to(edit self, core: Int, space: Space) -> ignorable Switch {
   require @has_core(core)
 
-  @cores[core].switch_to(space)
+  @cores[core].switch_to(space, edit @holders)
 }
 
 // Makes a core idle until its next switch. It keeps its entries.
@@ -54,6 +66,40 @@ pub inline fn Machine.access<E>(
   require @has_core(core)
 
   @cores[core].access(page, walk)
+}
+
+// Adds pages to the space's batch, because their mappings are being removed or changed. Cores can
+// go on using the old translations until the batch is completed.
+pub fn Machine.unmap(edit self, space: Space, first: Page, count: Size = 1) {
+  require first + count <= page_count
+
+  @batches.get_or_insert(space, Batch(@config.max_invalidations)).add(space, Span { first, count })
+}
+
+// Unmaps every page, as when a process exits. Once that's completed, its Space can be reused.
+pub fn Machine.unmap_all(edit self, space: Space) { @unmap(space, 0, page_count) }
+
+// Has a core complete all of the space's unmappings, after which no core can use their old
+// translations. Change the page table first, or the next walk will load them again.
+pub fn Machine.complete(edit self, core: Int, space: Space) -> ignorable Shootdown {
+  require @has_core(core)
+
+  var shootdown = Shootdown {}
+  batch = @batches.swap_remove(space) else return shootdown
+  if batch.work == :nothing { return shootdown }
+
+  for holder in @holders.list(space) {
+    edit target = @cores[holder]
+    if holder == core {
+      target.apply(batch, edit @holders)
+      shootdown.local_work = batch.work
+    } else {
+      target.interrupt(batch, edit @holders)
+      shootdown.interrupts.push(Interrupt { from: core, to: holder, space, work: batch.work })
+    }
+  }
+
+  shootdown
 }
 
 pub fn Machine.has_core(self, core: Int) -> Bool { 0 <= core < @cores.size }

@@ -68,3 +68,88 @@ test "a recycled tag doesn't expose its previous owner's entries" {
   machine.switch_to(0, editor)
   expect machine.touch(0, 7, 70) == :miss(70)
 }
+
+// Every core is running the editor, and has pages 0 to 7 as frame 70.
+fn warm_machine(cores: Size) -> Machine {
+  var machine = Machine(Config { cores, tags: 2, max_invalidations: 4 })
+  for core in 0..cores {
+    machine.switch_to(core, editor)
+    for page in 0..8 { _ = machine.touch(core, page, 70) }
+  }
+
+  machine
+}
+
+// Has core 0 unmap some pages and complete that.
+fn Machine.shoot(edit self, space: Space, first: Page, count: Size = 1) -> ignorable Shootdown {
+  @unmap(space, first, count)
+  @complete(0, space)
+}
+
+fn Machine.cached_pages(edit self, core: Int) -> List<Int> {
+  List.filled_by(8, page => page).filter(page => @touch(core, page, none) is :hit(_))
+}
+
+fn targets(shootdown: Shootdown) -> List<Int> { shootdown.interrupts.map(sent => sent.to) }
+
+test "a batch sends one interrupt to each other holder, and drops only its own pages" {
+  var machine = warm_machine(2)
+  machine.unmap(editor, 1)
+  machine.unmap(editor, 4, 3)
+  expect machine.touch(1, 1, none) == :hit(70)
+  expect machine.complete(1, editor) == Shootdown {
+    local_work: :invalidate(4),
+    interrupts: [Interrupt { from: 1, to: 0, space: editor, work: :invalidate(4) }],
+  }
+
+  for core in 0..2 { expect machine.cached_pages(core) == [0, 2, 3, 7] }
+}
+
+test "an empty batch interrupts nobody" {
+  var machine = warm_machine(2)
+  machine.shoot(editor, 1)
+  expect machine.complete(0, editor) == Shootdown {}
+  expect machine.shoot(editor, 2, 0) == Shootdown {}
+}
+
+test "a core that loads a page while its batch is open loses it too" {
+  var machine = Machine(Config { cores: 2 })
+  machine.unmap(editor, 7)
+  machine.switch_to(1, editor)
+  expect machine.touch(1, 7, 70) == :miss(70)
+  expect targets(machine.complete(0, editor)) == [1]
+  expect machine.touch(1, 7, 71) == :miss(71)
+}
+
+test "a flush frees a core from a space's interrupts, unless it's still running that space" {
+  var machine = warm_machine(3)
+  machine.switch_to(2, shell)
+  expect machine.shoot(editor, 0, 5).interrupts.map(sent => sent.work) == [:flush, :flush]
+  expect machine.cached_pages(1) == []
+  expect machine.touch(1, 7, 70) == :miss(70)
+  expect targets(machine.shoot(editor, 7)) == [1]
+  expect machine.touch(1, 7, none) == :fault
+  expect targets(machine.shoot(shell, 7)) == [2]
+  expect machine.shoot(browser, 7) == Shootdown {}
+}
+
+test "running out of tags frees a core from the last generation's interrupts" {
+  var machine = warm_machine(2)
+  machine.switch_to(1, shell)
+  machine.switch_to(1, browser)
+  expect targets(machine.shoot(each(editor, shell), 7)) == []
+}
+
+test "a space's name can be reused once all of it has been unmapped" {
+  var machine = warm_machine(2)
+  expect machine.touch(1, page_count - 1, 70) == :miss(70)
+  machine.unmap_all(editor)
+  expect machine.complete(0, editor).local_work == :flush
+  expect machine.touch(1, each(0, page_count - 1), 71) == :miss(71)
+}
+
+test "a shootdown reaches more cores than a word has bits" {
+  var machine = warm_machine(130)
+  expect targets(machine.shoot(editor, 7)) == List.filled_by(129, at => at + 1)
+  for core in 0..130 { expect machine.touch(core, 7, none) == :fault }
+}

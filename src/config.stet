@@ -4,11 +4,13 @@ import ./buffer { max_entries }
 
 pub data Config {
   cores: Size,
-  sets: Size = 16,  // In each core's buffer. A page's low bits choose its set.
-  ways: Size = 4,   // The entries in each set.
-  tags: Size = 8,   // How many address spaces a core's buffer can hold at once.
+  sets: Size = 16,               // In each core's buffer. A page's low bits choose its set.
+  ways: Size = 4,                // The entries in each set.
+  tags: Size = 8,                // How many address spaces a core's buffer can hold at once.
+  max_invalidations: Size = 32,  // A batch of more pages than this becomes a full flush.
 }
   where cores >= 1
     and sets.is_power_of_two()
     and 1 <= ways <= max_entries / sets
     and 1 <= tags <= max_tag
+    and max_invalidations <= max_entries

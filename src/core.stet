@@ -3,8 +3,10 @@
 // A core hands its tags out in order, and takes them back only by a full flush, which starts a new
 // generation. So a tag has one owner between flushes, and recycling never involves another core.
 import ./addresses { Frame, Page, Space, Tag }
+import ./batch { Batch }
 import ./buffer { Buffer }
 import ./config { Config }
+import ./holders { Holders }
 import ./reports { Access, Counts, Switch, Work }
 
 data Task { space: Space, tag: Tag }
@@ -12,13 +14,14 @@ data Task { space: Space, tag: Tag }
 pub type Core {
   buffer: Buffer,
   task: Task? = none,  // None while the core is idle.
+  number: Size,
   last_tag: Tag,
   tags: Map<Space, Tag> = Map(),  // Every space that has run here since the last full flush.
   pub readonly counts: Counts = Counts {},
 }
 
-pub fn Core.new(config: Config) -> Core {
-  Core { buffer: Buffer(config.sets, config.ways), last_tag: config.tags }
+pub fn Core.new(number: Size, config: Config) -> Core {
+  Core { buffer: Buffer(config.sets, config.ways), number, last_tag: config.tags }
 }
 
 pub fn Core.running(self) -> Space? { @task?.space }
@@ -44,20 +47,43 @@ pub inline fn Core.access<E>(
   :miss(frame)
 }
 
-pub fn Core.switch_to(edit self, space: Space) -> Switch {
+pub fn Core.switch_to(edit self, space: Space, edit holders: Holders) -> Switch {
   is_out_of_tags = @tags.size == @last_tag and not @tags.has(space)
   work: Work = if is_out_of_tags { :flush } else { :nothing }
-  if is_out_of_tags { @flush() }
-  Switch { tag: @run(space), generation: @counts.flushes, work }
+  if is_out_of_tags { @flush(edit holders) }
+  Switch { tag: @run(space, edit holders), generation: @counts.flushes, work }
 }
 
 pub fn Core.go_idle(edit self) { @task = none }
 
+pub fn Core.interrupt(edit self, batch: Batch, edit holders: Holders) {
+  @counts.interrupts_received += 1
+  @apply(batch, edit holders)
+}
+
+// The core must hold every space that the batch lists.
+pub fn Core.apply(edit self, batch: Batch, edit holders: Holders) {
+  match batch.work {
+    :nothing => {}
+    :invalidate(pages) => {
+      for listed in batch.invalidations { @buffer.invalidate(@tags[listed.space], listed.span) }
+      @counts.invalidations += pages
+    }
+    :flush => {
+      @flush(edit holders)
+
+      // The task carries on and loads new entries, so later shootdowns have to find it.
+      if @running() is some(space) { _ = @run(space, edit holders) }
+    }
+  }
+}
+
 // The space must have a tag already, or one must be free.
-fn Core.run(edit self, space: Space) -> Tag {
+fn Core.run(edit self, space: Space, edit holders: Holders) -> Tag {
   tag = @tags.get(space) else {
     next = Tag(@tags.size + 1)
     @tags[space] = next
+    holders.add(space, @number)
     next
   }
 
@@ -65,8 +91,9 @@ fn Core.run(edit self, space: Space) -> Tag {
   tag
 }
 
-fn Core.flush(edit self) {
+fn Core.flush(edit self, edit holders: Holders) {
   @buffer.flush()
+  for space, _ in @tags { holders.remove(space, @number) }
   @tags.clear()
   @counts.flushes += 1
 }

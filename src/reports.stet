@@ -1,5 +1,5 @@
 // What a machine tells its simulator.
-import ./addresses { Frame, Tag }
+import ./addresses { Frame, Space, Tag }
 
 // How an access ended. A miss and a fault both walked the page table, and a fault found nothing.
 pub type Access = hit(Frame) | miss(Frame) | fault
@@ -17,5 +17,21 @@ pub type Work = nothing | invalidate(Size) | flush
 // The tag that a switch gave its address space, and what the core had to do first.
 pub data Switch { tag: Tag, generation: Int, work: Work }
 
+// One core interrupted another on a space's behalf, and had it do this work.
+pub data Interrupt { from: Int, to: Int, space: Space, work: Work }
+
+// What it took to complete a space's unmappings.
+pub data Shootdown {
+  local_work: Work = :nothing,       // What the completing core did to its own buffer.
+  interrupts: List<Interrupt> = [],  // Every one that was sent, in the order of the cores.
+}
+
 // One core's totals, since the machine was made.
-pub data Counts { hits: Int = 0, misses: Int = 0, faults: Int = 0, flushes: Int = 0 }
+pub data Counts {
+  hits: Int = 0,
+  misses: Int = 0,
+  faults: Int = 0,
+  flushes: Int = 0,
+  invalidations: Int = 0,
+  interrupts_received: Int = 0,
+}

@@ -1,0 +1,7 @@
+test "a space is forgotten with its last holder" {
+  var holders = Holders()
+  for core in [200, 3, 64] { holders.add(Space(1), core) }
+  expect holders.list(Space(1)) == [3, 64, 200]
+  for core in [3, 200, 64] { holders.remove(Space(1), core) }
+  expect holders.cores.is_empty()
+}
