@@ -18,3 +18,5 @@
 - A core that flushes while it's running a space has run that space since the flush.
 - A page that's unmapped twice in a batch counts as two invalidations, and one that no buffer has still counts.
 - A fault isn't cached, so mapping a new page needs no call.
+- An idle core may complete a batch, and then puts off its own share of the work.
+- A waking core does all of its backlog, whichever space it wakes to run.

@@ -39,14 +39,14 @@ pub fn Machine.new(config: Config) -> Machine {
 }
 
 // Has a core run an address space. If the space has no tag there and none is free, the core flushes
-// its buffer and starts a new generation of tags.
+// its buffer and starts a new generation of tags. An idle core first does the work that it put off.
 pub fn Machine.switch_to(edit self, core: Int, space: Space) -> ignorable Switch {
   require @has_core(core)
 
   @cores[core].switch_to(space, edit @holders)
 }
 
-// Makes a core idle until its next switch. It keeps its entries.
+// Makes a core idle until its next switch. It keeps its entries, and isn't interrupted.
 pub fn Machine.go_idle(edit self, core: Int) {
   require @has_core(core)
 
@@ -90,7 +90,10 @@ pub fn Machine.complete(edit self, core: Int, space: Space) -> ignorable Shootdo
 
   for holder in @holders.list(space) {
     edit target = @cores[holder]
-    if holder == core {
+    if target.running() is none {
+      target.put_off(batch)
+      shootdown.deferred.push(holder)
+    } else if holder == core {
       target.apply(batch, edit @holders)
       shootdown.local_work = batch.work
     } else {

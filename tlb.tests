@@ -153,3 +153,44 @@ test "a shootdown reaches more cores than a word has bits" {
   expect targets(machine.shoot(editor, 7)) == List.filled_by(129, at => at + 1)
   for core in 0..130 { expect machine.touch(core, 7, none) == :fault }
 }
+
+test "an idle core isn't interrupted, and catches up when it wakes" {
+  var machine = warm_machine(2)
+  machine.go_idle(1)
+  expect machine.shoot(editor, 1) == Shootdown { local_work: :invalidate(1), deferred: [1] }
+  machine.go_idle(1)
+  machine.shoot(editor, 4, 3)
+  expect machine.switch_to(1, each(editor, shell)).work == :invalidate(4)
+  expect machine.switch_to(1, editor).work == :nothing
+  expect machine.counts(1) == Counts { misses: 8, invalidations: 4, deferrals: 2 }
+  expect machine.cached_pages(1) == [0, 2, 3, 7]
+}
+
+test "a backlog that passes the limit becomes one flush" {
+  var machine = warm_machine(2)
+  machine.switch_to(1, shell)
+  machine.go_idle(1)
+  machine.shoot(editor, 0, 3)
+  machine.shoot(shell, 0, 2)
+  expect machine.switch_to(1, editor) == Switch { tag: 1, generation: 1, work: :flush }
+  expect machine.cached_pages(1) == []
+}
+
+test "a core that wakes with no tag to spare flushes once, and does nothing else" {
+  var machine = warm_machine(2)
+  machine.switch_to(1, shell)
+  machine.go_idle(1)
+  machine.shoot(editor, 0, each(1, 5))
+  expect machine.switch_to(1, browser) == Switch { tag: 1, generation: 1, work: :flush }
+  expect machine.switch_to(1, editor).work == :nothing
+  expect machine.counts(1).invalidations == 0
+}
+
+test "a core that wakes while a batch is open is interrupted" {
+  var machine = warm_machine(2)
+  machine.go_idle(1)
+  machine.unmap(editor, 7)
+  machine.switch_to(1, editor)
+  expect targets(machine.complete(0, editor)) == [1]
+  expect machine.touch(1, 7, none) == :fault
+}

@@ -53,6 +53,21 @@ pub fn Batch.add(edit self, space: Space, span: Span) {
   }
 }
 
+pub fn Batch.add_all(edit self, other: Batch) {
+  claim every space: Space {
+    every page: Int {
+      if (old self).covers(space, page) or other.covers(space, page) { @covers(space, page) }
+    }
+  }
+
+  if other.work == :flush {
+    @add_flush()
+    return
+  }
+
+  for listed in other.invalidations { @add(listed.space, listed.span) }
+}
+
 fn Batch.add_flush(edit self) {
   @invalidations.clear()
   @work = :flush

@@ -17,11 +17,17 @@ pub type Core {
   number: Size,
   last_tag: Tag,
   tags: Map<Space, Tag> = Map(),  // Every space that has run here since the last full flush.
+  backlog: Batch,                 // The work that has been put off since the core went idle.
   pub readonly counts: Counts = Counts {},
 }
 
 pub fn Core.new(number: Size, config: Config) -> Core {
-  Core { buffer: Buffer(config.sets, config.ways), number, last_tag: config.tags }
+  Core {
+    buffer: Buffer(config.sets, config.ways),
+    number,
+    last_tag: config.tags,
+    backlog: Batch(config.max_invalidations),
+  }
 }
 
 pub fn Core.running(self) -> Space? { @task?.space }
@@ -49,12 +55,27 @@ pub inline fn Core.access<E>(
 
 pub fn Core.switch_to(edit self, space: Space, edit holders: Holders) -> Switch {
   is_out_of_tags = @tags.size == @last_tag and not @tags.has(space)
-  work: Work = if is_out_of_tags { :flush } else { :nothing }
-  if is_out_of_tags { @flush(edit holders) }
+  backlog = replace(edit @backlog, Batch(@backlog.limit))
+  work: Work = if is_out_of_tags {
+    @flush(edit holders)  // This drops everything that the backlog would have.
+    :flush
+  } else {
+    @apply(backlog, edit holders)
+    backlog.work
+  }
+
   Switch { tag: @run(space, edit holders), generation: @counts.flushes, work }
 }
 
 pub fn Core.go_idle(edit self) { @task = none }
+
+// An idle core can't use its entries, so the work can wait for the switch that wakes it.
+pub fn Core.put_off(edit self, batch: Batch) {
+  require @running() is none
+
+  @counts.deferrals += 1
+  @backlog.add_all(batch)
+}
 
 pub fn Core.interrupt(edit self, batch: Batch, edit holders: Holders) {
   @counts.interrupts_received += 1

@@ -24,6 +24,7 @@ pub data Interrupt { from: Int, to: Int, space: Space, work: Work }
 pub data Shootdown {
   local_work: Work = :nothing,       // What the completing core did to its own buffer.
   interrupts: List<Interrupt> = [],  // Every one that was sent, in the order of the cores.
+  deferred: List<Int> = [],          // The idle cores, which will do the work when they wake.
 }
 
 // One core's totals, since the machine was made.
@@ -34,4 +35,5 @@ pub data Counts {
   flushes: Int = 0,
   invalidations: Int = 0,
   interrupts_received: Int = 0,
+  deferrals: Int = 0,
 }
