@@ -1,6 +1,5 @@
 // One core's translation buffer. It's set-associative, and a full set replaces its least recently
 // used entry.
-import hint
 import ./addresses { Frame, Page, Span, Tag, page_bits, page_count }
 
 // A guess is an entry's position as a u32.
@@ -52,7 +51,6 @@ pub inline fn Buffer.look_up(edit self, tag: Tag, page: Page) -> Frame? {
   hash = @hash_of(key)
   var at = Int(@guesses[hash])
   if @entries[at].key != key {
-    hint.cold_path()
     at = try @search(key, page)
     @guesses[hash] = u32(at)
   }
@@ -67,7 +65,6 @@ pub inline fn Buffer.look_up(edit self, tag: Tag, page: Page) -> Frame? {
 pub fn Buffer.insert(edit self, tag: Tag, page: Page, frame: Frame) {
   claim never allocates
 
-  hint.no_inline()  // Inlined, this and search crowd a hit's values out of the registers.
   start = @set_start(page)
   oldest_way = @entries[start..start + @ways].find_min_by(entry => entry.last_used)
   at = start + (oldest_way else panic("a set has at least one way"))
@@ -92,7 +89,6 @@ pub fn Buffer.invalidate(edit self, tag: Tag, span: Span) {
 pub fn Buffer.flush(edit self) { @entries.fill(empty) }
 
 fn Buffer.search(self, key: u64, page: Page) -> Int? {
-  hint.no_inline()
   start = @set_start(page)
   way = try @entries[start..start + @ways].find_where(entry => entry.key == key)
   start + way
