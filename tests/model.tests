@@ -1,5 +1,8 @@
 // Compares a Machine with a plain version, whose buffers are lists and whose entries have no tags.
-import tlb { Access, Config, Counts, Frame, Interrupt, Machine, Shootdown, Space, Switch, Work }
+import random { Rng }
+import tlb {
+  Access, Config, Counts, Frame, Interrupt, Machine, Shootdown, Space, Switch, Work, page_count,
+}
 import ./steps { Shape, Step, cores, long_run }
 
 data Entry { space: Space, page: Int, frame: Frame }
@@ -88,39 +91,64 @@ fn PlainMachine.complete(edit self, from: Int, space: Space) -> Shootdown {
   shootdown
 }
 
+// Each method makes one call on both machines, and expects the same answer.
+type Pair { machine: Machine, plain: PlainMachine, time: Int = 0 }
+
+fn Pair.new(config: Config) -> Pair {
+  plain = PlainMachine { cores: List.filled(config.cores, PlainCore { config }) }
+  Pair { machine: Machine(config), plain }
+}
+
+fn Pair.switch_to(edit self, core: Int, space: Space) {
+  expect @machine.switch_to(core, space) == @plain.cores[core].switch_to(space)
+}
+
+fn Pair.go_idle(edit self, core: Int) {
+  @machine.go_idle(core)
+  @plain.cores[core].running = none
+}
+
+fn Pair.access(edit self, core: Int, page: Int) {
+  space = @plain.cores[core].running else return
+  @time += 1
+  mapped = if @time % 7 == 6 { none } else { some(u64(@time)) }
+  expected = @plain.cores[core].access(space, page, mapped)
+  expect @machine.access(core, page, (_, _) => mapped) == expected
+}
+
+fn Pair.unmap(edit self, space: Space, first: Int, count: Int) {
+  @machine.unmap(space, first, count)
+  @plain.open.push(Unmapping { space, first, count })
+}
+
+fn Pair.unmap_all(edit self, space: Space) {
+  @machine.unmap_all(space)
+  @plain.open.push(Unmapping { space, first: 0, count: page_count })
+}
+
+fn Pair.complete(edit self, core: Int, space: Space) {
+  expect @machine.complete(core, space) == @plain.complete(core, space)
+}
+
+fn Pair.compare_cores(self) {
+  for number, core in @plain.cores {
+    expect @machine.counts(number) == core.counts and @machine.running(number) == core.running
+  }
+}
+
 fn compare(config: Config, run: [Step]) {
-  var machine = Machine(config)
-  var plain = PlainMachine { cores: List.filled(cores, PlainCore { config }) }
-  for time, step in run {
+  var pair = Pair(config)
+  for step in run {
     match step {
-      :switch_to(core, space) => {
-        expect machine.switch_to(core, Space(space)) == plain.cores[core].switch_to(Space(space))
-      }
-      :go_idle(core) => {
-        machine.go_idle(core)
-        plain.cores[core].running = none
-      }
-      :access(core, page) => if plain.cores[core].running is some(space) {
-        mapped = if time % 7 == 6 { none } else { some(u64(time)) }
-        expected = plain.cores[core].access(space, page, mapped)
-        expect machine.access(core, page, (_, _) => mapped) == expected
-      }
-      :unmap(space, first, count) => {
-        machine.unmap(Space(space), first, count)
-        plain.open.push(Unmapping { space: Space(space), first, count })
-      }
-      :unmap_all(space) => {
-        machine.unmap_all(Space(space))
-        plain.open.push(Unmapping { space: Space(space), first: 0, count: 1000 })
-      }
-      :complete(core, space) => {
-        expect machine.complete(core, Space(space)) == plain.complete(core, Space(space))
-      }
+      :switch_to(core, space) => pair.switch_to(core, Space(space))
+      :go_idle(core) => pair.go_idle(core)
+      :access(core, page) => pair.access(core, page)
+      :unmap(space, first, count) => pair.unmap(Space(space), first, count)
+      :unmap_all(space) => pair.unmap_all(Space(space))
+      :complete(core, space) => pair.complete(core, Space(space))
     }
 
-    for number, core in plain.cores {
-      expect machine.counts(number) == core.counts and machine.running(number) == core.running
-    }
+    pair.compare_cores()
   }
 }
 
@@ -130,4 +158,75 @@ test "it agrees with the plain version" (shape: Shape, run: List<Step>) {
 
 test "it agrees with the plain version over a long run" (shape: Shape, seed: u64) {
   compare(shape.config(), long_run(seed))
+}
+
+// Sets and ways.
+const real_shapes: List<(Size, Size)> = [
+  (16, 4),
+  (1, 64),
+  (2, 32),
+  (4, 9),
+  (1, 63),
+  (64, 1),
+  (1, 65),
+  (128, 1),
+  (8, 12),
+  (8, 16),
+  (4, 17),
+  (2, 40),
+  (32, 3),
+  (128, 12),
+]
+
+// Fills a buffer several times over, from far-apart regions that include the first and last pages.
+fn compare_under_pressure(sets: Size, ways: Size, edit rng: Rng) {
+  var pair = Pair(Config { cores: 1, sets, ways, tags: 3, max_invalidations: 1000 })
+  var pool = [0, page_count - 1].list()
+  for _ in 0..20 + rng.below(150) {
+    pool.push((rng.below(4) << 50) + rng.below(100) * sets + rng.below(min(sets, 128 / ways)))
+  }
+
+  for _ in 0..2000 {
+    page = pool[rng.below(1 + rng.below(pool.size))]
+    space = Space(rng.below(3))
+    if pair.machine.running(0) is none and rng.below(20) == 0 { pair.switch_to(0, space) }
+    match rng.below(1000) {
+      0 => pair.unmap_all(space)
+      1..=3 => pair.go_idle(0)
+      4..=6 => pair.unmap(space, page, min(rng.below(400), page_count - page))
+      7..=20 => pair.switch_to(0, space)
+      21..=45 => pair.unmap(space, page, min(rng.below(9), page_count - page))
+      46..=90 => pair.complete(0, space)
+      else => pair.access(0, page)
+    }
+
+    pair.compare_cores()
+  }
+}
+
+test "it agrees with the plain version on buffers of real sizes" (seed: u64) {
+  var rng = random.new(seed)
+  for (sets, ways) in real_shapes { compare_under_pressure(sets, ways, edit rng) }
+}
+
+test "it agrees with the plain version on many cores, tags and spaces" (seed: u64) {
+  var rng = random.new(seed)
+  for (core_count, tags, space_count) in [(130, 2, 4), (64, 8, 10), (5, 9, 12), (2, 40, 60)] {
+    var pair = Pair(Config { cores: core_count, tags })
+    names = List.filled_by(space_count, at => Space(if at == 0 { 0 } else { rng.next() }))
+    for _ in 0..2000 {
+      core = rng.below(core_count)
+      space = names[rng.below(names.size)]
+      match rng.below(500) {
+        0 => pair.unmap_all(space)
+        1..=30 => pair.go_idle(core)
+        31..=200 => pair.switch_to(core, space)
+        201..=240 => pair.unmap(space, rng.below(4), rng.below(3))
+        241..=280 => pair.complete(core, space)
+        else => pair.access(core, rng.below(4))
+      }
+    }
+
+    pair.compare_cores()
+  }
 }
