@@ -90,7 +90,7 @@ pub fn Machine.complete(edit self, core: Int, space: Space) -> ignorable Shootdo
 
   for holder in @holders.list(space) {
     edit target = @cores[holder]
-    if target.running() is none {
+    if target.running is none {
       target.put_off(batch)
       shootdown.deferred.push(holder)
     } else if holder == core {
@@ -111,11 +111,11 @@ pub fn Machine.has_core(self, core: Int) -> Bool { 0 <= core < @cores.size }
 pub fn Machine.running(self, core: Int) -> Space? {
   require @has_core(core)
 
-  @cores[core].running()
+  @cores[core].running
 }
 
 pub fn Machine.counts(self, core: Int) -> Counts {
   require @has_core(core)
 
-  @cores[core].counts
+  @cores[core].counts()
 }

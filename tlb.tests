@@ -194,3 +194,18 @@ test "a core that wakes while a batch is open is interrupted" {
   expect targets(machine.complete(0, editor)) == [1]
   expect machine.touch(1, 7, none) == :fault
 }
+
+test "a walk may wait, use a port and edit its caller's variables" {
+  var machine = Machine(Config { cores: 1 }), walked = List<Page>()
+  machine.switch_to(0, editor)
+  start = Clock.monotonic()
+  for page in [7, 7, page_count - 1] {
+    _ = machine.access(0, page, (_, wanted) => {
+      walked.push(wanted)
+      _ = Timer.sleep(1s)
+      70
+    })
+  }
+
+  expect walked == [7, page_count - 1] and Clock.monotonic() - start >= 2s
+}

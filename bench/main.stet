@@ -20,7 +20,8 @@ fn time(name: Str, calls: Int, step: fn(Int) -> Int) {
 fn time_accesses(sets: Size, ways: Size, working_set: Int) {
   var machine = busy_machine(Config { cores: 4, sets, ways }), rng = random.new(1)
   pages = List.filled_by(1 << 16, _ => Page(rng.below(working_set)))
-  time("access, {sets} x {ways} entries, {working_set} pages", 30_000_000, call => {
+  calls = if ways > 64 { 1_000_000 } else { 30_000_000 }
+  time("access, {sets} x {ways} entries, {working_set} pages", calls, call => {
     core = (call >> 10) & 3
     match machine.access(core, pages[call & 0xffff], (_, page) => Frame(page)) {
       :hit(frame) | :miss(frame) => Int(frame)
@@ -46,11 +47,12 @@ fn time_shootdowns(cores: Size, holders: Int) {
 }
 
 fn main() {
-  for (sets, ways) in [(16, 4), (1, 64), (128, 12)] {
+  for (sets, ways) in [(16, 4), (1, 64), (128, 12), (8, 8), (1, 1024), (4096, 4)] {
     time_accesses(sets, ways, sets * ways)  // Hits
     time_accesses(sets, ways, 1_000_000)    // Misses
   }
 
+  for working_set in [64, 128] { time_accesses(128, 12, working_set) }
   for spaces in [8, 1_000_000] { time_switches(spaces) }
   for (cores, holders) in [(4, 4), (4096, 4), (4096, 4096)] { time_shootdowns(cores, holders) }
 }

@@ -1,108 +1,85 @@
 // One core's translation buffer. It's set-associative, and a full set replaces its least recently
 // used entry.
-import ./addresses { Frame, Page, Span, Tag, page_bits, page_count }
+import ./addresses { Frame, Page, Span, Tag }
+import ./keys { KeyRange, idle_prefix, page_of, prefix_of, with_page }
+import ./slots { Slots, slot_count }
+import ./store { Store, max_entries }
 
-// A guess is an entry's position as a u32.
-pub const max_entries = 1 << 32
+type Few = Int where 1 <= it <= slot_count
+data Shape { sets: Few, ways: Few } where sets * ways <= slot_count
 
-// With this many, few entries have to share a guess.
-const guesses_per_entry = 8
-
-// 2^64 divided by the golden ratio, which spreads consecutive keys evenly.
-const hash_factor: u64 = 0x9e37_79b9_7f4a_7c15
-
-data Entry { key: u64, frame: Frame, last_used: Int }
-
-// No key is 0, and the clock has passed 0 by its first use, so this is the first to be replaced.
-const empty = Entry { key: 0, frame: 0, last_used: 0 }
+// A small buffer's entries are the slots themselves, one set after another.
+type Layout = small(Shape) | large(Store)
 
 pub type Buffer {
-  sets: Size,
-  ways: Size,
-  entries: List<Entry>,  // One set after another.
-  clock: Int = 0,
-
-  // Where a key with each hash was last seen. This saves a hit the search of its set, whose
-  // branches are unpredictable. A guess is always checked, so a stale one is harmless.
-  guesses: List<u32>,
-  hash_shift: HashShift,
+  slots: Slots = Slots(),
+  prefix: u64 = idle_prefix,  // What the running task's keys begin with.
+  layout: Layout,
 }
-
-type HashShift = Int where 0 <= it < 64
 
 pub fn Buffer.new(sets: Size, ways: Size) -> Buffer {
   require sets.is_power_of_two(), ways >= 1, sets * ways <= max_entries
 
-  hash_bits = Int(u64(sets * ways * guesses_per_entry - 1).bit_width())
-  Buffer {
-    sets,
-    ways,
-    entries: List.filled(sets * ways, empty),
-    guesses: List.filled(1 << hash_bits, u32(0)),
-    hash_shift: 64 - hash_bits,
-  }
+  fits = sets * ways <= slot_count
+  Buffer { layout: if fits { :small(Shape { sets, ways }) } else { :large(Store(sets, ways)) } }
 }
 
-// Returns the page's translation if it's here, and counts that as a use.
-pub inline fn Buffer.look_up(edit self, tag: Tag, page: Page) -> Frame? {
+// Sets the tag that key_for uses. With none, its keys match nothing, so a hit needn't test for
+// that.
+pub fn Buffer.select(edit self, tag: Tag?) { @prefix = tag.map(prefix_of) else idle_prefix }
+
+pub fn Buffer.key_for(self, page: Page) -> u64 { with_page(@prefix, page) }
+
+// How many times a translation has been found or inserted.
+pub fn Buffer.use_count(self) -> Int { @slots.now() }
+
+// A quicker look_up, which may return none for a key that's here.
+pub inline fn Buffer.try_guess(edit self, key: u64) -> Frame? {
   claim never allocates
 
-  key = key_of(tag, page)
-  hash = @hash_of(key)
-  var at = Int(@guesses[hash])
-  if @entries[at].key != key {
-    at = try @search(key, page)
-    @guesses[hash] = u32(at)
-  }
+  @slots.try_guess(key)
+}
 
-  @clock += 1
-  edit entry = @entries[at]
-  entry.last_used = @clock
-  entry.frame
+// Returns the key's translation if it's here, and counts that as a use.
+pub inline fn Buffer.look_up(edit self, key: u64) -> Frame? {
+  claim never allocates
+
+  match edit @layout {
+    :small(shape) => {
+      slot = try @slots.find(key, shape.set_start(key), shape.ways)
+      if @slots.is_out_of_ticks() { @slots.rewind() }
+      @slots.use(slot)
+    }
+    :large(store) => store.use(try store.find(key), edit @slots)
+  }
 }
 
 // Stores a translation that look_up didn't find.
-pub fn Buffer.insert(edit self, tag: Tag, page: Page, frame: Frame) {
+pub inline fn Buffer.insert(edit self, key: u64, frame: Frame) {
   claim never allocates
 
-  start = @set_start(page)
-  oldest_way = @entries[start..start + @ways].find_min_by(entry => entry.last_used)
-  at = start + (oldest_way else panic("a set has at least one way"))
-  key = key_of(tag, page)
-  @clock += 1
-  @entries[at] = Entry { key, frame, last_used: @clock }
-  @guesses[@hash_of(key)] = u32(at)
+  match edit @layout {
+    :small(shape) => {
+      if @slots.is_out_of_ticks() { @slots.rewind() }
+      @slots.put(@slots.oldest(shape.set_start(key), shape.ways), key, frame)
+    }
+    :large(store) => store.insert(key, frame, edit @slots)
+  }
 }
 
-// Drops one tag's entries for these pages. However long the span, no set is visited twice.
-pub fn Buffer.invalidate(edit self, tag: Tag, span: Span) {
-  first_key = key_of(tag, span.first)
-  for page in span.first..span.first + min(span.count, @sets) {
-    start = @set_start(page)
-    for edit entry in @entries[start..start + @ways] {
-      if entry.key >= first_key and entry.key - first_key < u64(span.count) { entry = empty }
-    }
+// Drops one tag's entries for these pages.
+pub simd fn Buffer.invalidate(edit self, tag: Tag, span: Span) {
+  range = KeyRange(tag, span)
+  match edit @layout {
+    :small(_) => @slots.clear_range(range)
+    :large(store) => store.remove_range(range, edit @slots)
   }
 }
 
 // Drops the entries of every tag.
-pub fn Buffer.flush(edit self) { @entries.fill(empty) }
-
-fn Buffer.search(self, key: u64, page: Page) -> Int? {
-  start = @set_start(page)
-  way = try @entries[start..start + @ways].find_where(entry => entry.key == key)
-  start + way
+pub fn Buffer.flush(edit self) {
+  @slots.clear_all()
+  if edit @layout is :large(store) { store.clear() }
 }
 
-fn Buffer.set_start(self, page: Page) -> Int { (page & (@sets - 1)) * @ways }
-
-fn Buffer.hash_of(self, key: u64) -> Int { Int((key *% hash_factor) >> @hash_shift) }
-
-// The tag is on top, so the keys of a span are consecutive.
-fn key_of(tag: Tag, page: Page) -> u64 {
-  // No other tag or page has the same key, and nor has an empty entry.
-  claim result / page_count == tag and result % page_count == page
-  claim result != empty.key
-
-  (u64(tag) << page_bits) + u64(page)
-}
+inline fn Shape.set_start(self, key: u64) -> Size { (page_of(key) & (@sets - 1)) * @ways }

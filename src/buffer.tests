@@ -1,53 +1,62 @@
-import ./addresses { max_tag }
+import ./addresses { max_tag, page_count }
+import ./keys { key_of }
 
 test "a full set replaces the entry that was used longest ago" {
   var buffer = Buffer(2, 2)
-  for page in [0, 1, 2] { buffer.insert(1, page, u64(100 + page)) }
-  expect buffer.look_up(1, 0) == 100
-  buffer.insert(1, 4, 104)
-  expect buffer.look_up(1, 2) is none
-  for page in [0, 1, 4] { expect buffer.look_up(1, page) == u64(100 + page) }
+  for page in [0, 1, 2] { buffer.insert(key_of(1, page), u64(100 + page)) }
+  expect buffer.look_up(key_of(1, 0)) == 100
+  buffer.insert(key_of(1, 4), 104)
+  expect buffer.look_up(key_of(1, 2)) is none
+  for page in [0, 1, 4] { expect buffer.look_up(key_of(1, page)) == u64(100 + page) }
 }
 
 test "an empty entry isn't taken for page 0" {
-  var buffer = Buffer(1, 1)
-  expect buffer.look_up(each(1, max_tag), 0) is none
+  var buffer = Buffer(1, each(1, 100))
+  expect buffer.look_up(key_of(each(1, max_tag), 0)) is none
 }
 
 test "invalidating all of a tag's pages leaves the tags next to it alone" {
-  var buffer = Buffer(4, 4)
+  var buffer = Buffer(each(4, 32), 4)
   tags = [max_tag - 2, max_tag - 1, max_tag]
   pages = [0, page_count - 1]
   for tag in tags {
-    for page in pages { buffer.insert(tag, page, u64(tag)) }
+    for page in pages { buffer.insert(key_of(tag, page), u64(tag)) }
   }
 
   dropped = tags[each(0..3)]
   buffer.invalidate(dropped, Span { first: 0, count: page_count })
   for tag in tags {
     for page in pages {
-      expect buffer.look_up(tag, page) == if tag == dropped { none } else { some(u64(tag)) }
+      expect buffer.look_up(key_of(tag, page)) == if tag == dropped { none } else { some(u64(tag)) }
     }
   }
 }
 
 test "a span drops its own pages and no others" {
-  var buffer = Buffer(4, 3)
-  for page in 0..12 { buffer.insert(1, page, 7) }
+  var buffer = Buffer(4, each(3, 30))
+  for page in 0..12 { buffer.insert(key_of(1, page), 7) }
   span = Span { first: each(0..6), count: each(0..7) }
   buffer.invalidate(1, span)
-  for page in 0..12 { expect (buffer.look_up(1, page) is none) == span.has(page) }
+  for page in 0..12 {
+    expect (buffer.look_up(key_of(1, page)) is none) == span.has(page)
+  }
 }
 
-test "a wrong guess changes no answer" {
-  var buffer = Buffer(2, 2)
-  for page in 0..4 { buffer.insert(1, page, u64(page)) }
-  buffer.guesses.fill(u32(each(0..4)))
-  for page in 0..4 {
-    expect buffer.look_up(1, page) == u64(page)
-    expect buffer.look_up(2, page) is none
+test "a span that crosses a round number drops the pages on both sides" {
+  var buffer = Buffer(4, each(4, 30))
+  low = each(1 << 16, 1 << 32) - 6
+  for page in low..low + 12 { buffer.insert(key_of(1, page), 7) }
+  span = Span { first: low + 3, count: each(2, 3, 4, 1 << 16, 1 << 17) }
+  buffer.invalidate(1, span)
+  for page in low..low + 12 {
+    expect (buffer.look_up(key_of(1, page)) is none) == span.has(page)
   }
+}
 
-  buffer.flush()
-  for page in 0..4 { expect buffer.look_up(1, page) is none }
+test "with no tag selected, no page hits" {
+  var buffer = Buffer(1, each(4, 100))
+  page = each(0, page_count - 1)
+  if each(false, true) { buffer.insert(key_of(each(1, max_tag), page), 7) }
+  buffer.select(none)
+  expect buffer.try_guess(buffer.key_for(page)) is none
 }

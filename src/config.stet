@@ -1,6 +1,6 @@
 // The shape of a machine.
 import ./addresses { max_tag }
-import ./buffer { max_entries }
+import ./store { max_entries }
 
 pub data Config {
   cores: Size,

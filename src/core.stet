@@ -7,18 +7,17 @@ import ./batch { Batch }
 import ./buffer { Buffer }
 import ./config { Config }
 import ./holders { Holders }
+import ./keys { page_of }
 import ./reports { Access, Counts, Switch, Work }
-
-data Task { space: Space, tag: Tag }
 
 pub type Core {
   buffer: Buffer,
-  task: Task? = none,  // None while the core is idle.
+  pub readonly running: Space? = none,  // None while the core is idle.
   number: Size,
   last_tag: Tag,
   tags: Map<Space, Tag> = Map(),  // Every space that has run here since the last full flush.
   backlog: Batch,                 // The work that has been put off since the core went idle.
-  pub readonly counts: Counts = Counts {},
+  tally: Counts = Counts {},      // All but the hits.
 }
 
 pub fn Core.new(number: Size, config: Config) -> Core {
@@ -30,26 +29,37 @@ pub fn Core.new(number: Size, config: Config) -> Core {
   }
 }
 
-pub fn Core.running(self) -> Space? { @task?.space }
+// Each use of the buffer is a hit or a miss, so a hit needs no count of its own.
+pub fn Core.counts(self) -> Counts {
+  Counts { ..@tally, hits: @buffer.use_count() - @tally.misses }
+}
 
 pub inline fn Core.access<E>(
   edit self,
   page: Page,
   walk: fn(Space, Page) -> Frame? fails E,
 ) -> Access fails E {
-  task = @task else panic("an idle core can't access memory")
-  if @buffer.look_up(task.tag, page) is some(frame) {
-    @counts.hits += 1
-    return :hit(frame)
-  }
+  key = @buffer.key_for(page)
+  if @buffer.try_guess(key) is some(frame) { return :hit(frame) }
+  @search_or_walk(key, walk)
+}
 
-  frame = walk(task.space, page) else {
-    @counts.faults += 1
+// A simd function isn't inlined. With one call for all but the usual hit, the simulator's loop
+// keeps its values in registers.
+simd fn Core.search_or_walk<E>(
+  edit self,
+  key: u64,
+  walk: fn(Space, Page) -> Frame? fails E,
+) -> Access fails E {
+  space = @running else panic("an idle core can't access memory")
+  if @buffer.look_up(key) is some(frame) { return :hit(frame) }
+  frame = walk(space, page_of(key)) else {
+    @tally.faults += 1
     return :fault
   }
 
-  @buffer.insert(task.tag, page, frame)
-  @counts.misses += 1
+  @buffer.insert(key, frame)
+  @tally.misses += 1
   :miss(frame)
 }
 
@@ -64,21 +74,24 @@ pub fn Core.switch_to(edit self, space: Space, edit holders: Holders) -> Switch 
     backlog.work
   }
 
-  Switch { tag: @run(space, edit holders), generation: @counts.flushes, work }
+  Switch { tag: @run(space, edit holders), generation: @tally.flushes, work }
 }
 
-pub fn Core.go_idle(edit self) { @task = none }
+pub fn Core.go_idle(edit self) {
+  @running = none
+  @buffer.select(none)
+}
 
 // An idle core can't use its entries, so the work can wait for the switch that wakes it.
 pub fn Core.put_off(edit self, batch: Batch) {
-  require @running() is none
+  require @running is none
 
-  @counts.deferrals += 1
+  @tally.deferrals += 1
   @backlog.add_all(batch)
 }
 
 pub fn Core.interrupt(edit self, batch: Batch, edit holders: Holders) {
-  @counts.interrupts_received += 1
+  @tally.interrupts_received += 1
   @apply(batch, edit holders)
 }
 
@@ -88,13 +101,13 @@ pub fn Core.apply(edit self, batch: Batch, edit holders: Holders) {
     :nothing => {}
     :invalidate(pages) => {
       for listed in batch.invalidations { @buffer.invalidate(@tags[listed.space], listed.span) }
-      @counts.invalidations += pages
+      @tally.invalidations += pages
     }
     :flush => {
       @flush(edit holders)
 
       // The task carries on and loads new entries, so later shootdowns have to find it.
-      if @running() is some(space) { _ = @run(space, edit holders) }
+      if @running is some(space) { _ = @run(space, edit holders) }
     }
   }
 }
@@ -108,7 +121,8 @@ fn Core.run(edit self, space: Space, edit holders: Holders) -> Tag {
     next
   }
 
-  @task = Task { space, tag }
+  @running = space
+  @buffer.select(tag)
   tag
 }
 
@@ -116,5 +130,5 @@ fn Core.flush(edit self, edit holders: Holders) {
   @buffer.flush()
   for space, _ in @tags { holders.remove(space, @number) }
   @tags.clear()
-  @counts.flushes += 1
+  @tally.flushes += 1
 }

@@ -230,3 +230,24 @@ test "it agrees with the plain version on many cores, tags and spaces" (seed: u6
     pair.compare_cores()
   }
 }
+
+// The buffer's own clock has 16 bits. It runs out on a hit, a miss or a fault, depending on the
+// seed.
+test "it agrees with the plain version as a full buffer passes 65,536 uses" (seed: u64) {
+  var rng = random.new(seed)
+  for (sets, ways) in [(16, 4), (1, 64), (1, 100), (16, 12)] {
+    var pair = Pair(Config { cores: 1, sets, ways })
+    pair.switch_to(0, Space(1))
+    pair.access(0, 0)
+
+    // Using the newest entry again changes only a count, so the plain version can skip these.
+    repeats = 65_536 - 400 - rng.below(100)
+    for _ in 0..repeats { _ = pair.machine.access(0, 0, (_, _) => none) }
+    pair.plain.cores[0].counts.hits += repeats
+
+    for _ in 0..1000 {
+      pair.access(0, rng.below(1 + rng.below(sets * ways * 4)))
+      pair.compare_cores()
+    }
+  }
+}

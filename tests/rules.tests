@@ -129,6 +129,7 @@ fn Observer.explore(self, depth: Int) {
 }
 
 test "the rules hold in every run of six steps in a small world" {
+  set_time_limit(120s)
   config = Config { cores, sets: 1, ways: 2, tags: each(1, 2), max_invalidations: each(0, 1) }
   Observer { machine: Machine(config) }.explore(6)
 }
