@@ -1,3 +1,5 @@
+import sim
+
 const editor = Space(1)
 const shell = Space(2)
 const browser = Space(3)
@@ -208,4 +210,18 @@ test "a walk may wait, use a port and edit its caller's variables" {
   }
 
   expect walked == [7, page_count - 1] and Clock.monotonic() - start >= 2s
+}
+
+test "an access doesn't allocate" {
+  (sets, ways) = each((16, 4), (128, 12))
+  var machine = Machine(Config { cores: 1, sets, ways })
+  machine.switch_to(0, editor)
+  for _ in 0..2 {
+    allocated = sim.bytes_allocated(() => {
+      for time in 0..10_000 { _ = machine.touch(0, time % (sets * ways + 1), 70) }
+    })
+
+    expect allocated == 0
+    expect machine.shoot(editor, 0, 512).local_work == :flush
+  }
 }

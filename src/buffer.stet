@@ -56,8 +56,6 @@ pub inline fn Buffer.look_up(edit self, key: u64) -> Frame? {
 
 // Stores a translation that look_up didn't find.
 pub inline fn Buffer.insert(edit self, key: u64, frame: Frame) {
-  claim never allocates
-
   match edit @layout {
     :small(shape) => {
       if @slots.is_out_of_ticks() { @slots.rewind() }

@@ -2,7 +2,7 @@
 // were wanted lately, and while an entry has a copy, only the copy's time is kept up to date.
 import masks { bitmask_x16, clear_first_set_bit, first_set_bit }
 import ./addresses { Frame }
-import ./keys { KeyRange, empty_key, hash_of, page_of }
+import ./keys { KeyRange, empty_key, hash_of }
 import ./slots { Slot, Slots, slot_count }
 
 // An entry's position is a u32.
@@ -10,13 +10,16 @@ pub const max_entries = 1 << 32
 
 // Ways are numbered through the whole buffer, one set after another.
 type Way = Int where 0 <= it < max_entries
+type Position = Int where 0 <= it < max_entries
 type Extent = Int where 1 <= it <= max_entries
 
 // How many marks are compared at once.
 const group = 16
 
-// The mark of a way that holds nothing.
-const vacant: u8 = 0
+// The marks of ways that hold nothing. A vacant one has been used since the last flush, and keeps
+// its position.
+const unused: u8 = 0
+const vacant: u8 = 1
 
 // It has a copy if its slot still has its key.
 data Entry { key: u64 = empty_key, frame: Frame = 0, last_used: Int = 0, slot: Slot = 0 }
@@ -24,15 +27,22 @@ data Entry { key: u64 = empty_key, frame: Frame = 0, last_used: Int = 0, slot: S
 pub type Store {
   sets: Extent,
   ways: Extent,
-  marks: List<u8>,  // A byte of the hash of each way's key, and then a group that stays vacant.
+  marks: List<u8>,  // A byte of the hash of each way's key, and then a group that stays unused.
+  positions: List<u32>,  // Where each way's entry is.
+
+  // In the order that their ways were first used. A large buffer seldom fills between flushes, so
+  // most of this list's memory is never touched.
   entries: List<Entry>,
+
   next_slot: Slot = 0,                             // Copies take the slots in turn.
   originals: [u32; slot_count] = [0; slot_count],  // The position of each slot's entry.
-}
+} where sets * ways <= max_entries
 
 pub fn Store.new(sets: Size, ways: Size) -> Store {
-  marks = List.filled(sets * ways + group, vacant)
-  Store { sets, ways, marks, entries: List.filled(sets * ways, Entry {}) }
+  var entries = List<Entry>()
+  entries.reserve_exact(sets * ways)
+  marks = List.filled(sets * ways + group, unused)
+  Store { sets, ways, marks, positions: List.filled(sets * ways, u32(0)), entries }
 }
 
 pub inline fn Store.find(self, key: u64) -> Way? {
@@ -45,7 +55,7 @@ pub inline fn Store.find(self, key: u64) -> Way? {
     var candidates = u64(bitmask_x16(lane => marks[lane] == mark))
     while candidates != 0 {
       way = at + first_set_bit(candidates)
-      if @entries[way].key == key { return way }
+      if @entry(way).key == key { return way }
       candidates = clear_first_set_bit(candidates)
     }
 
@@ -56,9 +66,9 @@ pub inline fn Store.find(self, key: u64) -> Way? {
 
 pub inline fn Store.use(edit self, way: Way, edit slots: Slots) -> Frame {
   if slots.is_out_of_ticks() { @rewind(edit slots) }
-  entry = @entries[way]
+  entry = @entry(way)
   if entry.has_copy(slots) { return slots.use(entry.slot) }
-  @put(way, entry.key, entry.frame, edit slots)
+  @put(@positions[way], entry.key, entry.frame, edit slots)
   entry.frame
 }
 
@@ -66,8 +76,16 @@ pub inline fn Store.insert(edit self, key: u64, frame: Frame, edit slots: Slots)
   if slots.is_out_of_ticks() { @rewind(edit slots) }
   start = @set_start(key)
   way = @find_vacancy(start) else @evict(start, edit slots)
+  var position = @entries.size
+  if @marks[way] == unused {
+    @positions[way] = u32(position)
+    @entries.push(Entry {})
+  } else {
+    position = @positions[way]
+  }
+
   @marks[way] = mark_of(key)
-  @put(way, key, frame, edit slots)
+  @put(position, key, frame, edit slots)
 }
 
 // However long the range, this costs about one pass over the buffer at most.
@@ -78,16 +96,19 @@ pub inline fn Store.remove_range(edit self, range: KeyRange, edit slots: Slots) 
     }
   } else {
     for way in 0..@sets * @ways {
-      if @marks[way] > vacant and range.has(@entries[way].key) { @remove(way, edit slots) }
+      if @marks[way] > vacant and range.has(@entry(way).key) { @remove(way, edit slots) }
     }
   }
 }
 
 // The slots have to be cleared too.
-pub fn Store.clear(edit self) { @marks.fill(vacant) }
+pub fn Store.clear(edit self) {
+  @marks.fill(unused)
+  @entries.clear()
+}
 
 // Writes an entry, and a copy of it in the next slot.
-inline fn Store.put(edit self, position: Way, key: u64, frame: Frame, edit slots: Slots) {
+inline fn Store.put(edit self, position: Position, key: u64, frame: Frame, edit slots: Slots) {
   slot = @next_slot
   @next_slot = (slot + 1) % slot_count
 
@@ -128,13 +149,13 @@ simd fn Store.evict(edit self, start: Way, edit slots: Slots) -> Way {
   loop {
     var oldest = start, least = Int.max_value()
     for way in start..start + @ways {
-      time = @entries[way].last_used
+      time = @entry(way).last_used
       oldest = if time < least { way } else { oldest }
       least = min(least, time)
     }
 
     // A copy can only make an entry newer, so only the oldest's has to be looked at.
-    edit entry = @entries[oldest]
+    edit entry = @entry(oldest)
     if entry.has_copy(slots) { entry.last_used = slots.time_of(entry.slot) }
     if entry.last_used == least {
       @remove(oldest, edit slots)
@@ -144,12 +165,14 @@ simd fn Store.evict(edit self, start: Way, edit slots: Slots) -> Way {
 }
 
 fn Store.remove(edit self, way: Way, edit slots: Slots) {
-  entry = @entries[way]
+  entry = @entry(way)
   if entry.has_copy(slots) { slots.clear(entry.slot) }
   @marks[way] = vacant
 }
 
-fn Store.set_start(self, key: u64) -> Way { (page_of(key) & (@sets - 1)) * @ways }
+inline fn Store.entry(self, way: Way) -> edit Entry { @entries[@positions[way]] }
+
+inline fn Store.set_start(self, key: u64) -> Way { Int(key & u64(@sets - 1)) * @ways }
 
 fn Entry.has_copy(self, slots: Slots) -> Bool { slots.keys[@slot] == @key }
 
