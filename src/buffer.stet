@@ -37,13 +37,13 @@ pub fn Buffer.use_count(self) -> Int { @slots.now() }
 pub inline fn Buffer.try_guess(edit self, key: u64) -> Frame? {
   claim never allocates
 
-  @slots.try_guess(key)
+  if @slots.try_guess(key) is some(frame) { return frame }
+  if edit @layout is :large(store) { return store.try_guess(key, edit @slots) }
+  none
 }
 
 // Returns the key's translation if it's here, and counts that as a use.
 pub inline fn Buffer.look_up(edit self, key: u64) -> Frame? {
-  claim never allocates
-
   match edit @layout {
     :small(shape) => {
       slot = try @slots.find(key, shape.set_start(key), shape.ways)

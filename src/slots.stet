@@ -40,14 +40,16 @@ pub fn Slots.time_of(self, slot: Slot) -> Int { @epoch + @last_used[slot] }
 
 pub fn Slots.is_empty_at(self, slot: Slot) -> Bool { @last_used[slot] == 0 }
 
-// If so, rewind has to come before the next use or put.
-pub fn Slots.is_out_of_ticks(self) -> Bool { @clock == last_tick }
+// If so, rewind has to come before the next tick, use or put.
+pub inline fn Slots.is_out_of_ticks(self) -> Bool { @clock == last_tick }
+
+pub inline fn Slots.tick(edit self) { @clock += 1 }
 
 // This is all of a usual hit. If it returns none, nothing has changed, and the key may yet be here.
 pub inline fn Slots.try_guess(edit self, key: u64) -> Frame? {
   slot = @guesses[guess_of(key)]
   if @keys[slot] == key and @clock < last_tick {
-    @tick(slot)
+    @stamp(slot)
     return @frames[slot]
   }
 
@@ -55,13 +57,13 @@ pub inline fn Slots.try_guess(edit self, key: u64) -> Frame? {
 }
 
 pub inline fn Slots.use(edit self, slot: Slot) -> Frame {
-  @tick(slot)
+  @stamp(slot)
   @guesses[guess_of(@keys[slot])] = slot
   @frames[slot]
 }
 
 pub inline fn Slots.put(edit self, slot: Slot, key: u64, frame: Frame) {
-  @tick(slot)
+  @stamp(slot)
   @keys[slot] = key
   @frames[slot] = frame
   @marks[slot] = mark_of(key)
@@ -140,8 +142,8 @@ pub simd fn Slots.rewind(edit self) {
   @clock = slot_count
 }
 
-inline fn Slots.tick(edit self, slot: Slot) {
-  @clock += 1
+inline fn Slots.stamp(edit self, slot: Slot) {
+  @tick()
   @last_used[slot] = u16(@clock)
 }
 

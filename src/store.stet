@@ -1,5 +1,8 @@
 // All the entries of a buffer that's too large for its slots. The slots hold copies of those that
 // were wanted lately, and while an entry has a copy, only the copy's time is kept up to date.
+//
+// When too many pages are hot for that to pay, the store goes direct for a while. It then makes no
+// copies, and a hit finds its entry by a table of guesses that's large enough for all of them.
 import masks { bitmask_x16, clear_first_set_bit, first_set_bit }
 import ./addresses { Frame }
 import ./keys { KeyRange, empty_key, hash_of }
@@ -11,6 +14,7 @@ pub const max_entries = 1 << 32
 // Ways are numbered through the whole buffer, one set after another.
 type Way = Int where 0 <= it < max_entries
 type Position = Int where 0 <= it < max_entries
+type HashShift = Int where 8 <= it < 64
 type Extent = Int where 1 <= it <= max_entries
 
 // How many marks are compared at once.
@@ -20,6 +24,14 @@ const group = 16
 // its position.
 const unused: u8 = 0
 const vacant: u8 = 1
+
+// It goes direct once hits have searched this many groups between two rewinds of the slots' clock,
+// which is one in 16 uses. It tries copies again after this many rewinds.
+const search_budget = 4096
+const direct_rewinds = 32
+
+// With this many, few entries have to share a guess.
+const guesses_per_entry = 8
 
 // It has a copy if its slot still has its key.
 data Entry { key: u64 = empty_key, frame: Frame = 0, last_used: Int = 0, slot: Slot = 0 }
@@ -36,13 +48,34 @@ pub type Store {
 
   next_slot: Slot = 0,                             // Copies take the slots in turn.
   originals: [u32; slot_count] = [0; slot_count],  // The position of each slot's entry.
+
+  searched: Int = 0,    // How much of the budget is spent.
+  direct_for: Int = 0,  // The rewinds until copies are tried again, or 0 if they're in use.
+  guesses: List<u32>,   // Positions. It stays empty until the store first goes direct.
+  hash_shift: HashShift,
 } where sets * ways <= max_entries
 
 pub fn Store.new(sets: Size, ways: Size) -> Store {
-  var entries = List<Entry>()
+  hash_bits = u64(sets * ways * guesses_per_entry - 1).bit_width()
+
+  // With their room reserved, no access allocates.
+  var entries = List<Entry>(), guesses = List<u32>()
   entries.reserve_exact(sets * ways)
+  guesses.reserve_exact(1 << hash_bits)
+
   marks = List.filled(sets * ways + group, unused)
-  Store { sets, ways, marks, positions: List.filled(sets * ways, u32(0)), entries }
+  positions = List.filled(sets * ways, u32(0))
+  Store { sets, ways, marks, positions, entries, guesses, hash_shift: 64 - hash_bits }
+}
+
+// This is all of a usual direct hit. If it returns none, nothing has changed.
+pub inline fn Store.try_guess(edit self, key: u64, edit slots: Slots) -> Frame? {
+  if @direct_for <= 0 or slots.is_out_of_ticks() { return none }
+  edit entry = try @entries.get(@guesses[@guess_of(key)])
+  if entry.key != key { return none }
+  slots.tick()
+  entry.last_used = slots.now()
+  entry.frame
 }
 
 pub inline fn Store.find(self, key: u64) -> Way? {
@@ -66,6 +99,9 @@ pub inline fn Store.find(self, key: u64) -> Way? {
 
 pub inline fn Store.use(edit self, way: Way, edit slots: Slots) -> Frame {
   if slots.is_out_of_ticks() { @rewind(edit slots) }
+  @searched += @ways.ceil_div(group)
+  if @searched > search_budget and @direct_for == 0 { @go_direct(edit slots) }
+
   entry = @entry(way)
   if entry.has_copy(slots) { return slots.use(entry.slot) }
   @put(@positions[way], entry.key, entry.frame, edit slots)
@@ -107,22 +143,40 @@ pub fn Store.clear(edit self) {
   @entries.clear()
 }
 
-// Writes an entry, and a copy of it in the next slot.
+// Writes an entry, counts a use of it, and makes it quick to find again.
 inline fn Store.put(edit self, position: Position, key: u64, frame: Frame, edit slots: Slots) {
   slot = @next_slot
-  @next_slot = (slot + 1) % slot_count
+  if @direct_for > 0 {
+    slots.tick()
+    @guesses[@guess_of(key)] = u32(position)
+  } else {
+    // To save a branch, an empty slot's time goes to the entry that's about to be overwritten.
+    original = Int(@originals[slot])
+    displaced = if slots.is_empty_at(slot) { position } else { original }
+    @entries[displaced].last_used = slots.time_of(slot)
+    @originals[slot] = u32(position)
+    @next_slot = (slot + 1) % slot_count
+    slots.put(slot, key, frame)
+  }
 
-  // To save a branch, an empty slot's time goes to the entry that's about to be overwritten.
-  original = Int(@originals[slot])
-  @entries[if slots.is_empty_at(slot) { position } else { original }].last_used =
-    slots.time_of(slot)
-  @originals[slot] = u32(position)
-  slots.put(slot, key, frame)
   @entries[position] = Entry { key, frame, last_used: slots.now(), slot }
 }
 
-// Rewinding would lose the copies' order among the other entries, so they're dropped first.
-fn Store.rewind(edit self, edit slots: Slots) {
+// This and rewind are rare, and simd keeps them from being inlined.
+simd fn Store.go_direct(edit self, edit slots: Slots) {
+  @drop_copies(edit slots)
+  @guesses.grow_to(1 << (64 - @hash_shift), 0)
+  @direct_for = direct_rewinds
+}
+
+simd fn Store.rewind(edit self, edit slots: Slots) {
+  @drop_copies(edit slots)  // Rewinding would lose their order among the other entries.
+  slots.rewind()
+  @searched = 0
+  if @direct_for > 0 { @direct_for -= 1 }
+}
+
+fn Store.drop_copies(edit self, edit slots: Slots) {
   for slot in 0..slot_count {
     if not slots.is_empty_at(u8(slot)) {
       @entries[@originals[slot]].last_used = slots.time_of(u8(slot))
@@ -130,7 +184,6 @@ fn Store.rewind(edit self, edit slots: Slots) {
   }
 
   slots.clear_all()
-  slots.rewind()
 }
 
 inline fn Store.find_vacancy(self, start: Way) -> Way? {
@@ -147,32 +200,36 @@ inline fn Store.find_vacancy(self, start: Way) -> Way? {
 // Removes a full set's least recently used entry.
 simd fn Store.evict(edit self, start: Way, edit slots: Slots) -> Way {
   loop {
-    var oldest = start, least = Int.max_value()
-    for way in start..start + @ways {
-      time = @entry(way).last_used
-      oldest = if time < least { way } else { oldest }
+    var oldest = 0, least = Int.max_value()
+    for at, position in @positions[start..start + @ways] {
+      time = @entries[position].last_used
+      oldest = if time < least { at } else { oldest }
       least = min(least, time)
     }
 
     // A copy can only make an entry newer, so only the oldest's has to be looked at.
-    edit entry = @entry(oldest)
+    way = start + oldest
+    edit entry = @entry(way)
     if entry.has_copy(slots) { entry.last_used = slots.time_of(entry.slot) }
     if entry.last_used == least {
-      @remove(oldest, edit slots)
-      return oldest
+      @remove(way, edit slots)
+      return way
     }
   }
 }
 
 fn Store.remove(edit self, way: Way, edit slots: Slots) {
-  entry = @entry(way)
+  edit entry = @entry(way)
   if entry.has_copy(slots) { slots.clear(entry.slot) }
+  entry.key = empty_key  // A guess may still lead here.
   @marks[way] = vacant
 }
 
 inline fn Store.entry(self, way: Way) -> edit Entry { @entries[@positions[way]] }
 
 inline fn Store.set_start(self, key: u64) -> Way { Int(key & u64(@sets - 1)) * @ways }
+
+fn Store.guess_of(self, key: u64) -> Int { Int(hash_of(key) >> @hash_shift) }
 
 fn Entry.has_copy(self, slots: Slots) -> Bool { slots.keys[@slot] == @key }
 

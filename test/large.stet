@@ -1,4 +1,5 @@
 // Runs the package at sizes that are too slow for an ordinary test.
+import random
 import tlb { Config, Frame, Machine, Space, page_count }
 
 fn insist(holds: Bool, rule: Str) {
@@ -53,7 +54,36 @@ fn large_buffer_and_batch() {
   }
 }
 
+// The hot pages grow and shrink, so that a large buffer goes direct and back, over many rewinds.
+fn long_run(sets: Size, ways: Size) {
+  var machine = Machine(Config { cores: 1, sets, ways }), rng = random.new(1), hits = 0
+  var plain = List.filled(sets, List<(Int, Frame)>())  // The least recently used is first.
+  machine.switch_to(0, Space(1))
+  for time in 0..8_000_000 {
+    hot_pages = if time % 3_000_000 < 300_000 { sets * ways } else { 20 }
+    page = rng.below(if rng.below(30) == 0 { 4 * sets * ways } else { hot_pages })
+    edit set = plain[page % sets]
+    found = set.find_where(entry => entry.0 == page).map(at => set.remove(at))
+    if rng.below(500) == 0 {
+      machine.unmap(Space(1), page)
+      machine.complete(0, Space(1))
+    } else if found is some((_, frame)) {
+      insist(machine.access(0, page, (_, _) => none) == :hit(frame), "a recent page hits")
+      set.push((page, frame))
+      hits += 1
+    } else {
+      frame = Frame(time)
+      insist(machine.access(0, page, (_, _) => frame) == :miss(frame), "any other page misses")
+      if set.size == ways { set.remove(0) }
+      set.push((page, frame))
+    }
+  }
+
+  insist(machine.counts(0).hits == hits, "every hit is counted")
+}
+
 fn main() {
+  for (sets, ways) in [(16, 4), (8, 7), (1, 64), (2, 40), (128, 12)] { long_run(sets, ways) }
   many_cores()
   many_spaces()
   large_buffer_and_batch()

@@ -178,9 +178,13 @@ const real_shapes: List<(Size, Size)> = [
   (128, 12),
 ]
 
+fn one_core(sets: Size, ways: Size) -> Pair {
+  Pair(Config { cores: 1, sets, ways, tags: 3, max_invalidations: 1000 })
+}
+
 // Fills a buffer several times over, from far-apart regions that include the first and last pages.
-fn compare_under_pressure(sets: Size, ways: Size, edit rng: Rng) {
-  var pair = Pair(Config { cores: 1, sets, ways, tags: 3, max_invalidations: 1000 })
+fn compare_under_pressure(take pair: Pair, edit rng: Rng) {
+  Config { sets, ways, .. } = pair.machine.config
   var pool = [0, page_count - 1].list()
   for _ in 0..20 + rng.below(150) {
     pool.push((rng.below(4) << 50) + rng.below(100) * sets + rng.below(min(sets, 128 / ways)))
@@ -206,7 +210,19 @@ fn compare_under_pressure(sets: Size, ways: Size, edit rng: Rng) {
 
 test "it agrees with the plain version on buffers of real sizes" (seed: u64) {
   var rng = random.new(seed)
-  for (sets, ways) in real_shapes { compare_under_pressure(sets, ways, edit rng) }
+  for (sets, ways) in real_shapes { compare_under_pressure(one_core(sets, ways), edit rng) }
+}
+
+test "it agrees with the plain version once many hot pages have made a buffer go direct" (
+  seed: u64,
+) {
+  var rng = random.new(seed)
+  for (sets, ways, hot_uses) in [(1, 80, 1200), (8, 10, 4600)] {
+    var pair = one_core(sets, ways)
+    pair.switch_to(0, Space(0))
+    for time in 0..hot_uses { pair.access(0, time % 80) }
+    compare_under_pressure(pair, edit rng)
+  }
 }
 
 test "it agrees with the plain version on many cores, tags and spaces" (seed: u64) {
