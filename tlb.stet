@@ -81,26 +81,30 @@ pub fn Machine.unmap_all(edit self, space: Space) { @unmap(space, 0, page_count)
 
 // Has a core complete all of the space's unmappings, after which no core can use their old
 // translations. Change the page table first, or the next walk will load them again.
-pub fn Machine.complete(edit self, core: Int, space: Space) -> ignorable Shootdown {
+pub simd fn Machine.complete(edit self, core: Int, space: Space) -> ignorable Shootdown {
   require @has_core(core)
 
   var shootdown = Shootdown {}
   batch = @batches.swap_remove(space) else return shootdown
   if batch.work == :nothing { return shootdown }
 
-  for holder in @holders.list(space) {
+  targets = @holders.of(space)
+  count = targets.count()
+  targets.each(holder => {
     edit target = @cores[holder]
     if target.running is none {
       target.put_off(batch)
+      if shootdown.deferred.is_empty() { shootdown.deferred.reserve(count) }
       shootdown.deferred.push(holder)
     } else if holder == core {
       target.apply(batch, edit @holders)
       shootdown.local_work = batch.work
     } else {
       target.interrupt(batch, edit @holders)
+      if shootdown.interrupts.is_empty() { shootdown.interrupts.reserve(count) }
       shootdown.interrupts.push(Interrupt { from: core, to: holder, space, work: batch.work })
     }
-  }
+  })
 
   shootdown
 }

@@ -9,15 +9,16 @@ import ./config { Config }
 import ./holders { Holders }
 import ./keys { page_of }
 import ./reports { Access, Counts, Switch, Work }
+import ./tags { Tags }
 
 pub type Core {
   buffer: Buffer,
   pub readonly running: Space? = none,  // None while the core is idle.
   number: Size,
   last_tag: Tag,
-  tags: Map<Space, Tag> = Map(),  // Every space that has run here since the last full flush.
-  backlog: Batch,                 // The work that has been put off since the core went idle.
-  tally: Counts = Counts {},      // All but the hits.
+  tags: Tags = Tags(),        // Every space that has run here since the last full flush.
+  backlog: Batch,             // The work that has been put off since the core went idle.
+  tally: Counts = Counts {},  // All but the hits.
 }
 
 pub fn Core.new(number: Size, config: Config) -> Core {
@@ -64,7 +65,7 @@ simd fn Core.search_or_walk<E>(
 }
 
 pub fn Core.switch_to(edit self, space: Space, edit holders: Holders) -> Switch {
-  is_out_of_tags = @tags.size == @last_tag and not @tags.has(space)
+  is_out_of_tags = @tags.count == @last_tag and @tags.get(space) is none
   backlog = replace(edit @backlog, Batch(@backlog.limit))
   work: Work = if is_out_of_tags {
     @flush(edit holders)  // This drops everything that the backlog would have.
@@ -90,17 +91,21 @@ pub fn Core.put_off(edit self, batch: Batch) {
   @backlog.add_all(batch)
 }
 
-pub fn Core.interrupt(edit self, batch: Batch, edit holders: Holders) {
+pub inline fn Core.interrupt(edit self, batch: Batch, edit holders: Holders) {
   @tally.interrupts_received += 1
   @apply(batch, edit holders)
 }
 
 // The core must hold every space that the batch lists.
-pub fn Core.apply(edit self, batch: Batch, edit holders: Holders) {
+pub inline fn Core.apply(edit self, batch: Batch, edit holders: Holders) {
   match batch.work {
     :nothing => {}
     :invalidate(pages) => {
-      for listed in batch.invalidations { @buffer.invalidate(@tags[listed.space], listed.span) }
+      for listed in batch.invalidations {
+        tag = @tags.get(listed.space) else panic("only a space's holders are given its work")
+        @buffer.invalidate(tag, listed.span)
+      }
+
       @tally.invalidations += pages
     }
     :flush => {
@@ -115,10 +120,8 @@ pub fn Core.apply(edit self, batch: Batch, edit holders: Holders) {
 // The space must have a tag already, or one must be free.
 fn Core.run(edit self, space: Space, edit holders: Holders) -> Tag {
   tag = @tags.get(space) else {
-    next = Tag(@tags.size + 1)
-    @tags[space] = next
     holders.add(space, @number)
-    next
+    @tags.add(space)
   }
 
   @running = space
@@ -128,7 +131,7 @@ fn Core.run(edit self, space: Space, edit holders: Holders) -> Tag {
 
 fn Core.flush(edit self, edit holders: Holders) {
   @buffer.flush()
-  for space, _ in @tags { holders.remove(space, @number) }
-  @tags.clear()
+  number = @number
+  @tags.clear(space => holders.remove(space, number))
   @tally.flushes += 1
 }
