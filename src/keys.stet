@@ -17,8 +17,8 @@ pub fn page_of(key: u64) -> Page { Int(key % page_count) }
 // The tag is on top, so the keys of a span are consecutive.
 pub fn key_of(tag: Tag, page: Page) -> u64 {
   // No other tag or page has the same key, and nor has an empty entry.
-  tested claim result / page_count == tag - 1 and result % page_count == page
-  tested claim result != empty_key
+  claim result / page_count == tag - 1 and result % page_count == page
+  claim result != empty_key
 
   with_page(prefix_of(tag), page)
 }

@@ -25,8 +25,8 @@ const group = 16
 const unused: u8 = 0
 const vacant: u8 = 1
 
-// It goes direct once hits have searched this many groups between two rewinds of the slots' clock,
-// which is one in 16 uses. It tries copies again after this many rewinds.
+// It goes direct once hits have searched this many groups between two rewinds of the slots' clock.
+// With up to 16 ways, that's one use in 16. It tries copies again after this many rewinds.
 const search_budget = 4096
 const direct_rewinds = 32
 
@@ -56,6 +56,8 @@ pub type Store {
 } where sets * ways <= max_entries
 
 pub fn Store.new(sets: Size, ways: Size) -> Store {
+  require sets.is_power_of_two()
+
   hash_bits = u64(sets * ways * guesses_per_entry - 1).bit_width()
 
   // With their room reserved, no access allocates.

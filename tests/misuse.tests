@@ -23,3 +23,15 @@ test "a call works at its limit, and panics past it" {
   make(mistake, 0)
   expect tasks.isolated(() => make(mistake, 1)) fails tasks.StopReport { .. }
 }
+
+test "an idle core's access panics, even if its buffer has the page" {
+  sim.allow_panics(1)
+  ways = each(4, 100)
+  expect tasks.isolated(() => {
+    var machine = Machine(Config { cores: 1, ways })
+    machine.switch_to(0, Space(1))
+    _ = machine.access(0, 7, (_, _) => 70)
+    machine.go_idle(0)
+    _ = machine.access(0, 7, (_, _) => 70)
+  }) fails tasks.StopReport { .. }
+}
