@@ -201,7 +201,7 @@ inline fn Store.find_vacancy(self, start: Way) -> Way? {
 
 // Removes a full set's least recently used entry.
 simd fn Store.evict(edit self, start: Way, edit slots: Slots) -> Way {
-  loop {
+  for _ in 0..=slot_count {
     var oldest = 0, least = Int.max_value()
     for at, position in @positions[start..start + @ways] {
       time = @entries[position].last_used
@@ -218,6 +218,8 @@ simd fn Store.evict(edit self, start: Way, edit slots: Slots) -> Way {
       return way
     }
   }
+
+  panic("each pass that doesn't evict brings one more copy's entry up to date")
 }
 
 fn Store.remove(edit self, way: Way, edit slots: Slots) {
