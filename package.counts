@@ -1,0 +1,59 @@
+@./src/batch
+=Batch_add#1e87c7ba 2b9bb64a 32768 10dd8000000100048000017fbb347c1b7480585b7800017f00008000007a000001
+=Batch_add_all#6cb2185e 5eca6535 32768 3e80802a327a0001801b7482c64180000080
+=Batch_add_flush#de748463 00000000 4096 000080
+=Batch_new#9b675fa5 00000000 65536 000080
+@./src/buffer
+=Buffer_flush#945bb9e3 22515b8b 16384 abc380585b7d000080
+=Buffer_invalidate#805e1b35 f465c2c8 131072 84d980646b7f543b7f1b748b67928b38b97ee0408b00017f00017fa3b881fa677e585b7e440c7e00017f52ee7d00017d1b7482d744816e12811b748910dd8938b97de04089b17681a3b881fa757d48787d00017d440c7100000171e68000018010dd81585b7dbb348195b8011b74014479011cf301585b01bb340100017d000080000001
+=Buffer_key_for#ceae86ae 4f99c18e 67108864 2a3280
+=Buffer_select#37343019 bb319535 65536 10dd80585b7f00017b10dd8000017f000080
+@./src/core
+=Core_access#9c125e36 209eb538 67108864 bf5d801b74808ee58000017610dd8000018010dd76cb107310dd01000173be4f011b7401a3b8010001019c270100010100017300017510dd800000802a3276
+=Core_apply#9d2948fa 0c203024 16384 0004800001801b74820001801b7486f57886000186821880bb3480cb1001000101abc30100010100010100010110dd80c6418000000181eb80abc37a585b7a00017a000080000001
+=Core_flush#690e99e8 e18c575c 16384 360d80
+=Core_go_idle#89334d2e 4f99c18e 16384 2a3280
+=Core_interrupt#6f6c6178 6e30b7bf 131072 8978800001801b74820001801b7486f57886000186821880bb3480cb1001000101abc30100010100010100010110dd80c6418000000181eb80abc379585b79000179000080000001
+=Core_put_off#4a622195 e0f5746c 32768 36cc80
+=Core_run#ebc6e726 c7e1e12b 65536 0001801b7486f57886000186821880bb347bcb107f00017fabc30100010100010100010110dd8000017b43af7f2a3280
+=Core_search_or_walk#31894fa9 82bcea98 2097152 10dd8000038030127f1b748246ba81bbe574bb348100017d585b7d1b748910dd8938b976e0408900017da3b87db7a676000174440c7300017d10dd7f10dd76585b6893a276f7027600000100017fd7447d6e127d1b748510dd8538b977e04085b1767da3b87dfa7577487877000177440c6d00000171e67c00017c10dd7d10dd77585b66cb1077cb1077cb1077baff771b7401a0d001dbd301fe587710dd01585b01599b7793a274f70274000001af207593a2018bd901000001447575b0df75191c75585b7500017700000100017c10dd8000007982518000038010dd7f585b5e30127f77167d10dd7d1b7489c92b89bb34011b7401c92b0100017dec147f191c7f00000110dd7c585b5becb87c6e127c1b7485cb108438b984e040841f607c000101a3b87c00017c10dd7c00017c585b019e657cae727cfc727412167c93a2018bd90100000144757cb0df7c191c7ca3117cb2a980000001000001f9e501000001000001
+=Core_switch_to#74834f31 305619af 65536 10dd800001721b7479f57878000178821872bb3471cb106f00016fabc301000101000101000101253e723e8080585b6f0004800001791b747d00017c1b7482f5788200018282187cbb347ccb1001000101abc30100010100010100010110dd7cc6417c00000181eb79abc377585b010001770001802a3280000001
+@./src/holders
+=CoreSet_count#6015a6d4 c9818d17 16384 577180b78280000001
+=Holders_add#d406cda7 62df9841 65536 702780cdbd80a52601ad10012d5201000080
+=Holders_of#39c9cf7a 3855cbb3 16384 abc380000180585b01000080
+=Holders_remove#020891fe 7db85eab 65536 abc3801b74807efa80a526011b74010cf90100010100010110dd803e807e585b7e000080000001
+@./src/keys
+=KeyRange_has#5dd74612 6381b64b 65536 cb1080c7c68000006e
+=KeyRange_new#e8f05cef 7df8521b 131072 46e280
+=hash_of#028ac7d7 ebe2c21a 67108864 2ac580
+=key_of#b5066e33 62aef67a 131072 30fd80
+=page_of#cc9dc81b b7ad5df0 4194304 adc880
+=prefix_of#ca72a8bd 8716e85b 262144 fd9280
+=with_page#d9e13a52 2979b8ca 67108864 d80880
+@./src/reports
+=Access_frame#e33f3b1d e6d06e11 67108864 00048010dd80000180000176000080000001000001
+@./src/slots
+=Slots_clear#d1657c63 aa687522 131072 3f5280
+=Slots_clear_all#099dfcba 00000000 16384 000080
+=Slots_is_empty_at#2bca87fd 7b963a6b 524288 4f9980
+=Slots_now#3e5ab30e ea0621ff 524288 b2a980
+=Slots_rewind#3e0084c7 d28917e9 1024 0001801b748ca3b88c00018a1b7496cb1096bb3495bb3496c93b8abb348c7e2880
+=Slots_time_of#8fc3d7bf 2a3c4351 524288 100080
+=guess_of#f50de3d8 b31f3a7b 67108864 e4a880
+=mark_of#b0814569 c4bc597e 2097152 e59080
+@./src/store
+=Entry_has_copy#70f80016 7b963a6b 131072 4f9980
+=Store_clear#bfba0afe 00000000 4096 000080
+=Store_drop_copies#0ce44015 8458564f 256 0001801b748c599b8c7a9a8bbb348c2a3280
+=Store_remove#f50f5976 24b5df4c 65536 1cf380585b7fcacd80
+=mark_of#bb26212d f026ad56 2097152 e51080
+@./src/tags
+=Tags_add#63e2621c e47390f8 65536 1b748000018093a201ffa101f9e580000001
+=Tags_clear#3abe4bbe c00ad6dc 16384 1030801b7484c641840001801b7480c641012a3280
+@./tlb
+=Machine_complete#e6d393d1 2617b25c 16384 abc3803e808000000143af80a3b88611fb86abc38100017e00018110dd85585b80abc38500017e000185000185440c8695b88000018010dd80cb1080000180bb3401cb1001000101162a0110dd809e6501abc30100010100010110dd01585b01abc301000101000101000101000101000080000001
+=Machine_go_idle#cfe70406 4f99c18e 16384 2a3280
+=Machine_has_core#fbe7c90a 6381b64b 67108864 cb1080c7c680000001
+=Machine_switch_to#fb8f0e16 4f99c18e 65536 2a3280
+=Machine_unmap#44ab526f f8ea1c00 16384 04ab80
