@@ -64,25 +64,40 @@ A batch is done as single invalidations, or as a full flush if it has more than 
 | is any other | It's interrupted once, and does the work. |
 
 ## Speed
-A hit usually looks at just one entry, however many ways there are. These are rough times from bench/main.stet, on a shared x86-64 machine.
+bench/server.stet simulates a busy server with 64 cores and 400 spaces, where 97 in 100 accesses hit. These are rough figures for its 500 million accesses, on a shared x86-64 machine. About 1 s of each time is the simulator's own.
+
+| Sets × ways | Time | The program's memory |
+|-|-|-|
+| 16 × 4 | 2.3 s | 0.6 MB |
+| 128 × 12 | 2.5 s | 2.3 MB |
+| 1 × 64 | 2.3 s | 0.6 MB |
+
+Each core has 64 slots, and a hit usually looks at just one of them. A buffer of up to 64 entries is only those slots. A larger one copies its recent entries into them, or goes around them while too many pages are hot. bench/main.stet times each call:
 
 | Call | Time |
 |-|-|
-| A hit, with 4 to 64 ways | 5 ns |
-| A miss, with 4 or 64 ways | 17 or 90 ns, plus your walk |
-| A switch | 30 ns, or 65 ns if each needs a new tag |
-| Unmapping and completing a page | 30 to 50 ns for each core that might hold it |
+| A hit | 3 ns, or 5 ns with 1,500 hot pages |
+| A miss in a full set, with 16 × 4, 1 × 64 or 128 × 12 | 11, 23 or 38 ns, plus your walk |
+| A miss in a full set of 1,024 ways | 1,700 ns, plus your walk |
+| A switch | 27 ns, or 45 ns if each needs a new tag |
+| Unmapping and completing a page | 25 to 50 ns for each core that might hold it |
+
+A core takes about 3 KB. A buffer of over 64 entries adds 5 bytes for each, and reserves more that it touches only when it has to: 25 bytes for each entry that's filled, and 32 to 64 for every entry once it has gone around its slots.
+
+package.counts tells the compiler which branches are usual, which saves a caller about a tenth. After changing the code, take it again with `stet build bench/server.stet --profile --for-package -- tmp/server 30`.
 
 ## What's proved and what's tested
 Proved, for calls that return:
 - Adding pages to a batch, or a batch to a backlog, never leaves a page out: each is listed, or a flush is chosen.
 - Adding pages makes a batch a flush exactly when they take it past its limit. Until then its count is that of the pages listed.
 - No two pairs of a tag and a page share a key in the buffer, and none has an empty entry's key.
-- Looking up or storing a buffer's entry never allocates.
+- The quick look that finds most hits never allocates.
 
 The three main guarantees are **only tested**:
 - Once an unmapping completes, no core can use the old translation.
 - A recycled tag never exposes its previous owner's entries.
 - A core that hasn't run a space since its last full flush is never interrupted on that space's behalf.
 
-tests/rules.tests checks those and the other rules in NOTES.md, on random runs and on every run of six steps in a small world. tests/model.tests compares every result and count with a plain version. test/large.stet tries 16,384 cores, two million spaces and a buffer of a million entries.
+tests/rules.tests checks those and the other rules in NOTES.md, on random runs and on every run of six steps in a small world. tests/model.tests compares every result and count with a plain version, on small and large buffers. test/large.stet tries 16,384 cores, two million spaces, a buffer of a million entries, and runs of eight million steps against a plain buffer.
+
+That the rest of an access doesn't allocate is only tested too. In a copy of a machine, a buffer of over 64 entries may allocate as it fills.
