@@ -225,3 +225,18 @@ test "an access doesn't allocate" {
     expect machine.shoot(editor, 0, 512).local_work == :flush
   }
 }
+
+test "every tag keeps its own entries, up to the last" {
+  tags = each(300, 4095)
+  var machine = Machine(Config { cores: 1, sets: 1, ways: tags, tags })
+  for space in 1..=tags {
+    machine.switch_to(0, Space(space))
+    expect machine.touch(0, 7, u64(space)) == :miss(u64(space))
+  }
+
+  for space in 1..=tags by 2 { machine.shoot(Space(space), 7) }
+  for space in 1..=tags {
+    machine.switch_to(0, Space(space))
+    expect machine.touch(0, 7, none) == if space % 2 == 1 { :fault } else { :hit(u64(space)) }
+  }
+}
