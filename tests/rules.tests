@@ -1,6 +1,7 @@
 // Checks the rules in NOTES.md as a simulator would, knowing nothing of how the machine chooses its
 // work. So a mistake that the plain version shares is still caught here.
-import tlb { Config, Machine, Space, Work }
+import random { Rng }
+import tlb { Config, Machine, Space, Work, page_count }
 import ./steps { Shape, Step, cores, long_run, pages, spaces }
 
 type Standing = mapped | being_unmapped | gone
@@ -15,22 +16,26 @@ type Observer {
 
 fn Observer.follow(edit self, step: Step) {
   match step {
-    :switch_to(core, space) => {
-      @note_work(core, @machine.switch_to(core, Space(space)).work)
-      @has_run[core].add(Space(space))
-    }
+    :switch_to(core, space) => @switch_to(core, Space(space))
     :go_idle(core) => @machine.go_idle(core)
     :access(core, page) => @access(core, page)
-    :unmap(space, first, count) => {
-      @machine.unmap(Space(space), first, count)
-      @note_unmapping(Space(space), first, count)
-    }
+    :unmap(space, first, count) => @unmap(Space(space), first, count)
     :unmap_all(space) => {
       @machine.unmap_all(Space(space))
-      @note_unmapping(Space(space), 0, pages)
+      @note_unmapping(Space(space), 0, page_count)
     }
     :complete(core, space) => @complete(core, Space(space))
   }
+}
+
+fn Observer.switch_to(edit self, core: Int, space: Space) {
+  @note_work(core, @machine.switch_to(core, space).work)
+  @has_run[core].add(space)
+}
+
+fn Observer.unmap(edit self, space: Space, first: Int, count: Int) {
+  @machine.unmap(space, first, count)
+  @note_unmapping(space, first, count)
 }
 
 fn Observer.note_work(edit self, core: Int, work: Work) {
@@ -102,6 +107,56 @@ test "the rules hold" (shape: Shape, run: List<Step>) { check_rules(shape.config
 
 test "the rules hold over a long run" (shape: Shape, seed: u64) {
   check_rules(shape.config(), long_run(seed))
+}
+
+// More than a large buffer has slots, so that some entries are only in its store, and some are in
+// both.
+const crowded_pages = 70
+
+// Has every core try these pages first, before other uses can displace a stale copy.
+fn Observer.probe_span(self, space: Space, first: Int, count: Int) {
+  var trial = copy self
+  for core in 0..cores {
+    trial.switch_to(core, space)
+    for page in first..first + count { trial.access(core, page) }
+  }
+}
+
+fn Observer.run_crowded(edit self, edit rng: Rng) {
+  for _ in 0..1500 {
+    core = rng.below(cores)
+    space = Space(rng.below(1 + rng.below(spaces)))
+    page = rng.below(crowded_pages)
+    match rng.below(300) {
+      0 => @machine.go_idle(core)
+      1..=8 => @switch_to(core, space)
+      9..=14 => {
+        // A long span is removed by a pass over the store, and a short one by a search for each
+        // page.
+        count = if rng.below(8) == 0 { 100 } else { 1 + rng.below(4) }
+        @unmap(space, page, count)
+        @complete(core, space)
+        @probe_span(space, page, count)
+      }
+      else => @access(core, page)
+    }
+  }
+
+  @probe()
+}
+
+test "the rules hold in large buffers, whether they make copies or go direct" (seed: u64) {
+  var rng = random.new(seed)
+  for (sets, ways, hot_uses) in [(1, 65, 0), (32, 3, 0), (128, 12, 0), (1, 80, 1200)] {
+    config = Config { cores, sets, ways, tags: 3, max_invalidations: 150 }
+    var observer = Observer { machine: Machine(config) }
+    for core in 0..cores {
+      observer.switch_to(core, Space(0))
+      for time in 0..crowded_pages + hot_uses { observer.access(core, time % crowded_pages) }
+    }
+
+    observer.run_crowded(edit rng)
+  }
 }
 
 // Core 1 runs tasks, while core 0 unmaps their pages.
