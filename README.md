@@ -69,7 +69,7 @@ bench/server.stet simulates a busy server with 64 cores and 400 spaces, where 97
 | Sets × ways | Time | The program's memory |
 |-|-|-|
 | 16 × 4 | 2.3 s | 0.6 MB |
-| 128 × 12 | 2.5 s | 2.3 MB |
+| 128 × 12 | 2.5 s | 6.6 MB |
 | 1 × 64 | 2.3 s | 0.6 MB |
 
 Each core has 64 slots, and a hit usually looks at just one of them. A buffer of up to 64 entries is only those slots. A larger one copies its recent entries into them, or goes around them while too many pages are hot. bench/main.stet times each call:
@@ -82,7 +82,7 @@ Each core has 64 slots, and a hit usually looks at just one of them. A buffer of
 | A switch | 27 ns, or 45 ns if each needs a new tag |
 | Unmapping and completing a page | 25 to 50 ns for each core that might hold it |
 
-A core takes about 3 KB. A buffer of over 64 entries adds 5 bytes for each, and reserves more that it touches only when it has to: 25 bytes for each entry that's filled, and 32 to 64 for every entry once it has gone around its slots.
+A core takes about 3 KB. A buffer of over 64 entries adds 62 to 94 bytes for each. All of that is allocated at the start, so that an access never has to.
 
 package.counts tells the compiler which branches are usual, which saves a caller about a tenth. After changing the code, take it again with `stet build bench/server.stet --profile --for-package -- tmp/server 30`.
 
@@ -91,7 +91,7 @@ Proved, for calls that return:
 - Adding pages to a batch, or a batch to a backlog, never leaves a page out: each is listed, or a flush is chosen.
 - Adding pages makes a batch a flush exactly when they take it past its limit. Until then its count is that of the pages listed.
 - No two pairs of a tag and a page share a key in the buffer, and none has an empty entry's key.
-- The quick look that finds most hits never allocates.
+- An access never allocates or frees, unless your walk does.
 
 The three main guarantees are **only tested**:
 - Once an unmapping completes, no core can use the old translation.
@@ -99,5 +99,3 @@ The three main guarantees are **only tested**:
 - A core that hasn't run a space since its last full flush is never interrupted on that space's behalf.
 
 tests/rules.tests checks those and the other rules in NOTES.md, on random runs and on every run of six steps in a small world. tests/model.tests compares every result and count with a plain version, on small and large buffers. test/large.stet tries 16,384 cores, two million spaces, a buffer of a million entries, and runs of eight million steps against a plain buffer.
-
-That the rest of an access doesn't allocate is only tested too. In a copy of a machine, a buffer of over 64 entries may allocate as it fills.

@@ -212,13 +212,17 @@ test "a walk may wait, use a port and edit its caller's variables" {
   expect walked == [7, page_count - 1] and Clock.monotonic() - start >= 2s
 }
 
-test "an access doesn't allocate" {
-  (sets, ways) = each((16, 4), (128, 12))
-  var machine = Machine(Config { cores: 1, sets, ways })
+test "an access doesn't allocate, even in a copy of a machine" {
+  (sets, ways) = each((16, 4), (1, 65), (128, 12))
+  original = Machine(Config { cores: 1, sets, ways })
+  var machine = if each(false, true) { copy original } else { Machine(original.config) }
   machine.switch_to(0, editor)
   for _ in 0..2 {
     allocated = sim.bytes_allocated(() => {
       for time in 0..10_000 { _ = machine.touch(0, time % (sets * ways + 1), 70) }
+
+      // These all hit, and take a large buffer direct.
+      for time in 0..10_000 { _ = machine.touch(0, time % (sets * ways), 70) }
     })
 
     expect allocated == 0

@@ -44,6 +44,8 @@ pub inline fn Buffer.try_guess(edit self, key: u64) -> Frame? {
 
 // Returns the key's translation if it's here, and counts that as a use.
 pub inline fn Buffer.look_up(edit self, key: u64) -> Frame? {
+  claim never allocates
+
   match edit @layout {
     :small(shape) => {
       slot = try @slots.find(key, shape.set_start(key), shape.ways)
@@ -56,6 +58,8 @@ pub inline fn Buffer.look_up(edit self, key: u64) -> Frame? {
 
 // Stores a translation that look_up didn't find.
 pub inline fn Buffer.insert(edit self, key: u64, frame: Frame) {
+  claim never allocates
+
   match edit @layout {
     :small(shape) => {
       if @slots.is_out_of_ticks() { @slots.rewind() }

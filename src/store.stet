@@ -33,8 +33,8 @@ const direct_rewinds = 32
 // With this many, few entries have to share a guess.
 const guesses_per_entry = 8
 
-// It has a copy if its slot still has its key.
-data Entry { key: u64 = empty_key, frame: Frame = 0, last_used: Int = 0, slot: Slot = 0 }
+// It has a copy if its slot still has its key. A new one is all zeros, which is cheapest to make.
+data Entry { key: u64 = 0, frame: Frame = 0, last_used: Int = 0, slot: Slot = 0 }
 
 pub type Store {
   sets: Extent,
@@ -43,15 +43,16 @@ pub type Store {
   positions: List<u32>,  // Where each way's entry is.
 
   // In the order that their ways were first used. A large buffer seldom fills between flushes, so
-  // most of this list's memory is never touched.
+  // most of this list stays out of the host's cache.
   entries: List<Entry>,
+  filled: Size = 0,  // The entries from here on are stale or blank.
 
   next_slot: Slot = 0,                             // Copies take the slots in turn.
   originals: [u32; slot_count] = [0; slot_count],  // The position of each slot's entry.
 
   searched: Int = 0,    // How much of the budget is spent.
   direct_for: Int = 0,  // The rewinds until copies are tried again, or 0 if they're in use.
-  guesses: List<u32>,   // Positions. It stays empty until the store first goes direct.
+  guesses: List<u32>,   // Positions. It isn't touched until the store first goes direct.
   hash_shift: HashShift,
 } where sets * ways <= max_entries
 
@@ -60,11 +61,9 @@ pub fn Store.new(sets: Size, ways: Size) -> Store {
 
   hash_bits = u64(sets * ways * guesses_per_entry - 1).bit_width()
 
-  // With their room reserved, no access allocates.
-  var entries = List<Entry>(), guesses = List<u32>()
-  entries.reserve_exact(sets * ways)
-  guesses.reserve_exact(1 << hash_bits)
-
+  // Every list has its full size from the start, so no access allocates, even in a copy.
+  entries = List.filled(sets * ways, Entry {})
+  guesses = List.filled(1 << hash_bits, u32(0))
   marks = List.filled(sets * ways + group, unused)
   positions = List.filled(sets * ways, u32(0))
   Store { sets, ways, marks, positions, entries, guesses, hash_shift: 64 - hash_bits }
@@ -73,7 +72,9 @@ pub fn Store.new(sets: Size, ways: Size) -> Store {
 // This is all of a usual direct hit. If it returns none, nothing has changed.
 pub inline fn Store.try_guess(edit self, key: u64, edit slots: Slots) -> Frame? {
   if @direct_for <= 0 or slots.is_out_of_ticks() { return none }
-  edit entry = try @entries.get(@guesses[@guess_of(key)])
+  position = @guesses[@guess_of(key)]
+  if position >= @filled { return none }
+  edit entry = @entries[position]
   if entry.key != key { return none }
   slots.tick()
   entry.last_used = slots.now()
@@ -114,10 +115,10 @@ pub inline fn Store.insert(edit self, key: u64, frame: Frame, edit slots: Slots)
   if slots.is_out_of_ticks() { @rewind(edit slots) }
   start = @set_start(key)
   way = @find_vacancy(start) else @evict(start, edit slots)
-  var position = @entries.size
+  var position = @filled
   if @marks[way] == unused {
     @positions[way] = u32(position)
-    @entries.push(Entry {})
+    @filled += 1
   } else {
     position = @positions[way]
   }
@@ -142,7 +143,7 @@ pub inline fn Store.remove_range(edit self, range: KeyRange, edit slots: Slots) 
 // The slots have to be cleared too.
 pub fn Store.clear(edit self) {
   @marks.fill(unused)
-  @entries.clear()
+  @filled = 0
 }
 
 // Writes an entry, counts a use of it, and makes it quick to find again.
@@ -167,7 +168,6 @@ inline fn Store.put(edit self, position: Position, key: u64, frame: Frame, edit 
 // This and rewind are rare, and simd keeps them from being inlined.
 simd fn Store.go_direct(edit self, edit slots: Slots) {
   @drop_copies(edit slots)
-  @guesses.grow_to(1 << (64 - @hash_shift), 0)
   @direct_for = direct_rewinds
 }
 
