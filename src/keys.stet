@@ -8,9 +8,22 @@ pub const idle_prefix = u64.max_value()  // With any page, this makes a key that
 // 2^64 divided by the golden ratio, which spreads consecutive keys evenly.
 const hash_factor: u64 = 0x9e37_79b9_7f4a_7c15
 
-pub fn prefix_of(tag: Tag) -> u64 { u64(tag - 1) << page_bits }
+// The tag that a key has. That of an empty entry, or of an idle core's key, is above every real
+// one.
+pub spec fn tag_of(key: u64) -> Int { Int(key / page_count) + 1 }
 
-pub fn with_page(prefix: u64, page: Page) -> u64 { prefix | u64(page) }
+pub fn prefix_of(tag: Tag) -> u64 {
+  claim result == (tag - 1) * page_count
+
+  u64(tag - 1) << page_bits
+}
+
+pub fn with_page(prefix: u64, page: Page) -> u64 {
+  claim if prefix % page_count == 0 { result == prefix + page }
+  claim if prefix == idle_prefix { result == idle_prefix }
+
+  prefix | u64(page)
+}
 
 pub fn page_of(key: u64) -> Page { Int(key % page_count) }
 
@@ -30,6 +43,12 @@ pub fn hash_of(key: u64) -> u64 { key *% hash_factor }
 pub data KeyRange { start: u64, end: u64 }
 
 pub fn KeyRange.new(tag: Tag, span: Span) -> KeyRange {
+  claim every key: u64 {
+    result.has(key) == (tag_of(key) == tag and span.has(page_of(key)))
+  }
+
+  claim result.start <= result.end <= empty_key
+
   start = key_of(tag, span.first)
   KeyRange { start, end: start + u64(span.count) }
 }

@@ -19,7 +19,7 @@ type Tick = Int where 0 <= it <= last_tick
 
 pub type Slots {
   pub readonly keys: [u64; slot_count] = [empty_key; slot_count],
-  frames: [Frame; slot_count] = [0; slot_count],
+  pub readonly frames: [Frame; slot_count] = [0; slot_count],
   last_used: [u16; slot_count] = [0; slot_count],  // 0 if it's empty, so it's replaced first.
   marks: [u16; slot_count] = [0; slot_count],      // A search compares these before the keys.
 
@@ -30,8 +30,25 @@ pub type Slots {
   clock: Tick = 0,  // Ticks at each use.
   epoch: Int = 0,   // How far the clock has been turned back.
 }
+  // So a search by marks can't pass over an entry.
+  claim every slot in 0..slot_count {
+    @keys[slot] == empty_key or @marks[slot] == mark_of(@keys[slot])
+  }
 
-pub fn Slots.new() -> Slots { Slots {} }
+pub spec fn Slots.is_empty(self) -> Bool {
+  every slot in 0..slot_count { @keys[slot] == empty_key }
+}
+
+// Whether only the times and the guesses differ.
+pub spec fn Slots.has_entries_of(self, other: Slots) -> Bool {
+  @keys == other.keys and @frames == other.frames
+}
+
+pub fn Slots.new() -> Slots {
+  claim result.is_empty()
+
+  Slots {}
+}
 
 // How many uses there have been.
 pub fn Slots.now(self) -> Int { @epoch + @clock }
@@ -47,6 +64,14 @@ pub inline fn Slots.tick(edit self) { @clock += 1 }
 
 // This is all of a usual hit. If it returns none, nothing has changed, and the key may yet be here.
 pub inline fn Slots.try_guess(edit self, key: u64) -> Frame? {
+  claim if result is some(frame) {
+    any slot in 0..slot_count { @keys[slot] == key and @frames[slot] == frame }
+  } else {
+    self == old self
+  }
+
+  claim @has_entries_of(old self)
+
   slot = @guesses[guess_of(key)]
   if @keys[slot] == key and @clock < last_tick {
     @stamp(slot)
@@ -57,12 +82,17 @@ pub inline fn Slots.try_guess(edit self, key: u64) -> Frame? {
 }
 
 pub inline fn Slots.use(edit self, slot: Slot) -> Frame {
+  claim result == @frames[slot] and @has_entries_of(old self)
+
   @stamp(slot)
   @guesses[guess_of(@keys[slot])] = slot
   @frames[slot]
 }
 
 pub inline fn Slots.put(edit self, slot: Slot, key: u64, frame: Frame) {
+  claim @keys == (old @keys).with_item_at(slot, key)
+  claim @frames == (old @frames).with_item_at(slot, frame)
+
   @stamp(slot)
   @keys[slot] = key
   @frames[slot] = frame
@@ -72,6 +102,13 @@ pub inline fn Slots.put(edit self, slot: Slot, key: u64, frame: Frame) {
 
 // The key must be in the set that begins at start, or else nowhere.
 pub inline fn Slots.find(self, key: u64, start: Size, ways: Size) -> Slot? {
+  claim if result is some(slot) { @keys[slot] == key }
+  claim if result is none and key != empty_key {
+    every slot in 0..slot_count {
+      if start <= slot < start + ways { @keys[slot] != key }
+    }
+  }
+
   if ways == 4 {
     for way in 0..4 {
       if @keys[start + way] == key { return Slot(u8(start + way)) }
@@ -83,6 +120,10 @@ pub inline fn Slots.find(self, key: u64, start: Size, ways: Size) -> Slot? {
   mark = mark_of(key)
   var candidates = bitmask_x64(slot => @marks[slot] == mark)
   while candidates != 0 {
+    invariant every slot in 0..slot_count {
+      if @keys[slot] == key and key != empty_key { has_bit(candidates, slot) }
+    }
+
     slot = Slot(u8(first_set_bit(candidates)))
     if @keys[slot] == key { return slot }
     candidates = clear_first_set_bit(candidates)
@@ -94,24 +135,42 @@ pub inline fn Slots.find(self, key: u64, start: Size, ways: Size) -> Slot? {
 // Returns an empty slot of the set, or else its least recently used. No branch depends on the
 // times.
 pub inline fn Slots.oldest(self, start: Size, ways: Size) -> Slot {
+  claim if ways >= 1 and start + ways <= slot_count { start <= result < start + ways }
+
   var least = u32.max_value()
   if ways == 4 {
     least = min(min(@rank(start), @rank(start + 1)), min(@rank(start + 2), @rank(start + 3)))
   } else if ways == slot_count {
     for slot in 0..slot_count { least = min(least, @rank(slot)) }
   } else {
-    for slot in start..start + ways { least = min(least, @rank(slot)) }
+    for slot in start..start + ways {
+      invariant if slot == start {
+        least == u32.max_value()
+      } else {
+        start <= least % slot_count < slot
+      }
+
+      least = min(least, @rank(slot))
+    }
   }
 
   u8(least % slot_count)
 }
 
 pub fn Slots.clear(edit self, slot: Slot) {
+  claim @keys == (old @keys).with_item_at(slot, empty_key) and @frames == old @frames
+
   @keys[slot] = empty_key
   @last_used[slot] = 0
 }
 
 pub inline fn Slots.clear_range(edit self, range: KeyRange) {
+  claim every slot in 0..slot_count {
+    @keys[slot] == if range.has((old @keys)[slot]) { empty_key } else { (old @keys)[slot] }
+  }
+
+  claim @frames == old @frames
+
   var candidates = u64.max_value()
   if range.start >> block_bits == range.end >> block_bits {
     first_mark = mark_of(range.start)
@@ -120,6 +179,15 @@ pub inline fn Slots.clear_range(edit self, range: KeyRange) {
   }
 
   while candidates != 0 {
+    invariant every slot in 0..slot_count {
+      @keys[slot] == (old @keys)[slot]
+        or (@keys[slot] == empty_key and range.has((old @keys)[slot]))
+    }
+
+    invariant every slot in 0..slot_count {
+      if range.has(@keys[slot]) and @keys[slot] != empty_key { has_bit(candidates, slot) }
+    }
+
     slot = Slot(u8(first_set_bit(candidates)))
     if range.has(@keys[slot]) { @clear(slot) }
     candidates = clear_first_set_bit(candidates)
@@ -127,12 +195,16 @@ pub inline fn Slots.clear_range(edit self, range: KeyRange) {
 }
 
 pub fn Slots.clear_all(edit self) {
+  claim @is_empty()
+
   @keys.fill(empty_key)
   @last_used.fill(0)
 }
 
 // Turns the clock back. The slots' times keep their order among themselves, but not their values.
 pub simd fn Slots.rewind(edit self) {
+  claim @has_entries_of(old self)
+
   times = @last_used
   for slot, time in times {
     if time != 0 { @last_used[slot] = u16(times.count(other => other <= time)) }
