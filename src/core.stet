@@ -7,7 +7,7 @@ import ./batch { Batch }
 import ./buffer { Buffer }
 import ./config { Config }
 import ./holders { Holders }
-import ./keys { page_of }
+import ./keys { empty_key, page_of }
 import ./reports { Access, Counts, Switch, Work }
 import ./tags { Tags }
 
@@ -20,6 +20,7 @@ pub type Core {
   backlog: Batch,             // The work that has been put off since the core went idle.
   tally: Counts = Counts {},  // All but the hits.
 }
+  claim @running is none or any tag: Tag { @buffer.has_selected(tag) }
 
 pub fn Core.new(number: Size, config: Config) -> Core {
   Core {
@@ -52,6 +53,8 @@ simd fn Core.search_or_walk<E>(
   key: u64,
   walk: fn(Space, Page) -> Frame? fails E,
 ) -> Access fails E {
+  proved require @running is none or key != empty_key
+
   space = @running else panic("an idle core can't access memory")
   if @buffer.look_up(key) is some(frame) { return :hit(frame) }
   frame = walk(space, page_of(key)) else {

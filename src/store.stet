@@ -3,6 +3,8 @@
 //
 // When too many pages are hot for that to pay, the store goes direct for a while. It then makes no
 // copies, and a hit finds its entry by a table of guesses that's large enough for all of them.
+part proofs/store
+
 import masks { bitmask_x16, clear_first_set_bit, first_set_bit }
 import ./addresses { Frame }
 import ./keys { KeyRange, empty_key, hash_of }
@@ -56,8 +58,37 @@ pub type Store {
   hash_shift: HashShift,
 } where sets * ways <= max_entries
 
+// Whether it has this translation.
+pub spec fn Store.holds(self, key: u64, frame: Frame) -> Bool {
+  key != empty_key and any position, entry in @entries {
+    position < @filled and entry.key == key and entry.frame == frame
+  }
+}
+
+// Every function takes this for granted, and keeps it true.
+pub spec fn Store.is_valid(self, slots: Slots) -> Bool {
+  @has_its_sizes()
+    and @ways_lead_to_entries()
+    and @entries_are_in_their_sets()
+    and @keys_are_unique()
+    and @has_originals_of(slots)
+}
+
+pub spec fn Store.holds_same_as(self, other: Store) -> Bool {
+  every key: u64 {
+    every frame: Frame { @holds(key, frame) == other.holds(key, frame) }
+  }
+}
+
 pub fn Store.new(sets: Size, ways: Size) -> Store {
   require sets.is_power_of_two()
+  claim every slots: Slots {
+    if slots.is_empty() { result.is_valid(slots) }
+  }
+
+  claim every key: u64 {
+    every frame: Frame { not result.holds(key, frame) }
+  }
 
   hash_bits = u64(sets * ways * guesses_per_entry - 1).bit_width()
 
@@ -71,6 +102,14 @@ pub fn Store.new(sets: Size, ways: Size) -> Store {
 
 // This is all of a usual direct hit. If it returns none, nothing has changed.
 pub inline fn Store.try_guess(edit self, key: u64, edit slots: Slots) -> Frame? {
+  proved require @is_valid(slots)
+  claim @is_valid(slots) and @holds_same_as(old self)
+  claim if result is some(frame) {
+    key == empty_key or @holds(key, frame)
+  } else {
+    self == old self and slots == old slots
+  }
+
   if @direct_for <= 0 or slots.is_out_of_ticks() { return none }
   position = @guesses[@guess_of(key)]
   if position >= @filled { return none }
@@ -82,14 +121,33 @@ pub inline fn Store.try_guess(edit self, key: u64, edit slots: Slots) -> Frame? 
 }
 
 pub inline fn Store.find(self, key: u64) -> Way? {
+  proved require @has_its_sizes(), @ways_lead_to_entries(), @entries_are_in_their_sets()
+  claim if result is some(way) { @is_live(way) and @entry(way).key == key }
+  claim if result is none {
+    every frame: Frame { not @holds(key, frame) }
+  }
+
   mark = mark_of(key)
   start = @set_start(key)
   var at = start
   loop {
+    invariant start <= at
+    invariant every way in start..at {
+      if @is_live(way) { @entry(way).key != key }
+    }
+
     // The last group may run into the next set, which can't have this key.
     marks = @marks[at..at + group]
     var candidates = u64(bitmask_x16(lane => marks[lane] == mark))
     while candidates != 0 {
+      invariant every lane in 0..64 {
+        if has_bit(candidates, lane) { lane < group and @is_live(at + lane) }
+      }
+
+      invariant every way in at..at + group {
+        if @is_live(way) and @entry(way).key == key { has_bit(candidates, way - at) }
+      }
+
       way = at + first_set_bit(candidates)
       if @entry(way).key == key { return way }
       candidates = clear_first_set_bit(candidates)
@@ -101,6 +159,10 @@ pub inline fn Store.find(self, key: u64) -> Way? {
 }
 
 pub inline fn Store.use(edit self, way: Way, edit slots: Slots) -> Frame {
+  proved require @is_valid(slots), @is_live(way)
+  claim @is_valid(slots) and @has_entries_of(old self)
+  claim result == (old self).entry(way).frame
+
   if slots.is_out_of_ticks() { @rewind(edit slots) }
   @searched += @ways.ceil_div(group)
   if @searched > search_budget and @direct_for == 0 { @go_direct(edit slots) }
@@ -112,9 +174,28 @@ pub inline fn Store.use(edit self, way: Way, edit slots: Slots) -> Frame {
 }
 
 pub inline fn Store.insert(edit self, key: u64, frame: Frame, edit slots: Slots) {
+  proved require @is_valid(slots),
+    key != empty_key,
+    every any_frame: Frame { not @holds(key, any_frame) }
+  claim @is_valid(slots) and @holds(key, frame)
+  claim every other: u64 {
+    every found: Frame {
+      if @holds(other, found) {
+        if other == key { found == frame } else { (old self).holds(other, found) }
+      }
+    }
+  }
+
   if slots.is_out_of_ticks() { @rewind(edit slots) }
   start = @set_start(key)
   way = @find_vacancy(start) else @evict(start, edit slots)
+  prove @is_valid(slots) and not @is_live(way)
+  prove every at, entry in @entries {
+    if at < @filled and entry.key == key { @holds(key, entry.frame) }
+  }
+
+  prove every at, entry in @entries { at >= @filled or entry.key != key }
+
   var position = @filled
   if @marks[way] == unused {
     @positions[way] = u32(position)
@@ -129,12 +210,45 @@ pub inline fn Store.insert(edit self, key: u64, frame: Frame, edit slots: Slots)
 
 // However long the range, this costs about one pass over the buffer at most.
 pub inline fn Store.remove_range(edit self, range: KeyRange, edit slots: Slots) {
+  proved require @is_valid(slots)
+  claim @is_valid(slots)
+  claim every key: u64 {
+    every frame: Frame {
+      @holds(key, frame) == ((old self).holds(key, frame) and not range.has(key))
+    }
+  }
+
   if range.end - range.start <= u64(@sets * min(@ways, group)) {
     for key in range.start..range.end {
+      invariant @is_valid(slots)
+      invariant every other: u64 {
+        every frame: Frame {
+          @holds(other, frame)
+            == ((old self).holds(other, frame) and not (range.start <= other < key))
+        }
+      }
+
       if @find(key) is some(way) { @remove(way, edit slots) }
     }
   } else {
     for way in 0..@sets * @ways {
+      invariant @is_valid(slots) and @positions.size == old @positions.size
+      invariant every key: u64 {
+        every frame: Frame {
+          if @holds(key, frame) { (old self).holds(key, frame) }
+        }
+      }
+
+      invariant every key: u64 {
+        every frame: Frame {
+          if (old self).holds(key, frame) and not range.has(key) { @holds(key, frame) }
+        }
+      }
+
+      invariant every done in 0..way {
+        if @is_live(done) { not range.has(@entry(done).key) }
+      }
+
       if @marks[way] > vacant and range.has(@entry(way).key) { @remove(way, edit slots) }
     }
   }
@@ -142,12 +256,33 @@ pub inline fn Store.remove_range(edit self, range: KeyRange, edit slots: Slots) 
 
 // The slots have to be cleared too.
 pub fn Store.clear(edit self) {
+  proved require @has_its_sizes()
+  claim every slots: Slots {
+    if slots.is_empty() { @is_valid(slots) }
+  }
+
+  claim every key: u64 {
+    every frame: Frame { not @holds(key, frame) }
+  }
+
   @marks.fill(unused)
   @filled = 0
 }
 
 // Writes an entry, counts a use of it, and makes it quick to find again.
 inline fn Store.put(edit self, position: Position, key: u64, frame: Frame, edit slots: Slots) {
+  proved require @has_originals_of(slots), position < @filled
+  proved require every slot in 0..slot_count {
+    slots.keys[slot] == empty_key or @originals[slot] != position
+  }
+
+  claim @has_originals_of(slots) and @has_ways_of(old self) and position < @entries.size
+  claim @entries[position].key == key and @entries[position].frame == frame
+  claim every other, entry in @entries {
+    other == position
+      or (entry.key == (old @entries)[other].key and entry.frame == (old @entries)[other].frame)
+  }
+
   slot = @next_slot
   if @direct_for > 0 {
     slots.tick()
@@ -167,11 +302,15 @@ inline fn Store.put(edit self, position: Position, key: u64, frame: Frame, edit 
 
 // This and rewind are rare, and simd keeps them from being inlined.
 simd fn Store.go_direct(edit self, edit slots: Slots) {
+  claim @has_entries_of(old self) and slots.is_empty()
+
   @drop_copies(edit slots)
   @direct_for = direct_rewinds
 }
 
 simd fn Store.rewind(edit self, edit slots: Slots) {
+  claim @has_entries_of(old self) and slots.is_empty()
+
   @drop_copies(edit slots)  // Rewinding would lose their order among the other entries.
   slots.rewind()
   @searched = 0
@@ -179,7 +318,11 @@ simd fn Store.rewind(edit self, edit slots: Slots) {
 }
 
 fn Store.drop_copies(edit self, edit slots: Slots) {
+  claim @has_entries_of(old self) and slots.is_empty()
+
   for slot in 0..slot_count {
+    invariant @has_entries_of(old self)
+
     if not slots.is_empty_at(u8(slot)) {
       @entries[@originals[slot]].last_used = slots.time_of(u8(slot))
     }
@@ -189,8 +332,18 @@ fn Store.drop_copies(edit self, edit slots: Slots) {
 }
 
 inline fn Store.find_vacancy(self, start: Way) -> Way? {
+  claim if result is some(way) {
+    start <= way < start + @ways and way < @marks.size and not @is_live(way)
+  }
+
+  claim if result is none {
+    every way in start..start + @ways { @is_live(way) }
+  }
+
   var at = start
   loop {
+    invariant start <= at and every way in start..at { @is_live(way) }
+
     marks = @marks[at..at + group]
     vacancies = bitmask_x16(lane => marks[lane] <= vacant)
     at += vacancies.trailing_zeros()  // A whole group, if there are none.
@@ -201,7 +354,18 @@ inline fn Store.find_vacancy(self, start: Way) -> Way? {
 
 // Removes a full set's least recently used entry.
 simd fn Store.evict(edit self, start: Way, edit slots: Slots) -> Way {
+  proved require @is_valid(slots), every way in start..start + @ways { @is_live(way) }
+  claim @is_valid(slots) and @sets == old @sets and @ways == old @ways
+  claim start <= result < start + @ways and not @is_live(result)
+  claim every key: u64 {
+    every frame: Frame {
+      if @holds(key, frame) { (old self).holds(key, frame) }
+    }
+  }
+
   for _ in 0..=slot_count {
+    invariant @has_entries_of(old self) and @has_originals_of(slots)
+
     var oldest = 0, least = Int.max_value()
     for at, position in @positions[start..start + @ways] {
       time = @entries[position].last_used
@@ -223,6 +387,19 @@ simd fn Store.evict(edit self, start: Way, edit slots: Slots) -> Way {
 }
 
 fn Store.remove(edit self, way: Way, edit slots: Slots) {
+  proved require @is_valid(slots), @is_live(way)
+  claim @is_valid(slots)
+  claim @marks == (old @marks).with_item_at(way, vacant)
+  claim every key: u64 {
+    every frame: Frame {
+      @holds(key, frame) == ((old self).holds(key, frame) and key != (old self).entry(way).key)
+    }
+  }
+
+  claim every other in 0..@marks.size {
+    if @is_live(other) { @entry(other).key == (old self).entry(other).key }
+  }
+
   edit entry = @entry(way)
   if entry.has_copy(slots) { slots.clear(entry.slot) }
   entry.key = empty_key  // A guess may still lead here.

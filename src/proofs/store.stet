@@ -1,0 +1,80 @@
+// What keeps a store's ways, entries and copies in step. None of this is compiled.
+part of store
+
+spec fn Store.has_its_sizes(self) -> Bool {
+  @positions.size == @sets * @ways
+    and @marks.size == @positions.size + group
+    and @entries.size == @positions.size
+}
+
+// Each way that's been used has an entry of its own, and its mark says what's there.
+spec fn Store.ways_lead_to_entries(self) -> Bool {
+  require @has_its_sizes()
+
+  (every way, mark in @marks {
+    if mark != unused {
+      way < @positions.size
+        and @positions[way] < min(@filled, @entries.size)
+        and mark == if @entry(way).key == empty_key { vacant } else { mark_of(@entry(way).key) }
+    }
+  })
+    and every way, position in @positions {
+      every other in 0..way {
+        if @marks[way] != unused and @marks[other] != unused { @positions[other] != position }
+      }
+    }
+}
+
+// So a search of a key's set can't miss it.
+spec fn Store.entries_are_in_their_sets(self) -> Bool {
+  require @has_its_sizes()
+
+  every position, entry in @entries {
+    if position < @filled and entry.key != empty_key {
+      any way in 0..@positions.size {
+        @marks[way] != unused
+          and @positions[way] == position
+          and @set_start(entry.key) <= way < @set_start(entry.key) + @ways
+      }
+    }
+  }
+}
+
+// So removing the first entry that's found removes the key.
+spec fn Store.keys_are_unique(self) -> Bool {
+  every position, entry in @entries {
+    every other in 0..position {
+      if position < @filled and entry.key != empty_key { @entries[other].key != entry.key }
+    }
+  }
+}
+
+// No copy outlives its entry, and each entry knows where its copy is.
+spec fn Store.has_originals_of(self, slots: Slots) -> Bool {
+  every slot in 0..slot_count {
+    if slots.keys[slot] != empty_key {
+      @originals[slot] < min(@filled, @entries.size)
+        and @entries[@originals[slot]].key == slots.keys[slot]
+        and @entries[@originals[slot]].frame == slots.frames[slot]
+        and @entries[@originals[slot]].slot == slot
+    }
+  }
+}
+
+// Whether only times, copies and guesses differ.
+spec fn Store.has_entries_of(self, other: Store) -> Bool {
+  @has_ways_of(other) and every position, entry in @entries {
+    entry.key == other.entries[position].key and entry.frame == other.entries[position].frame
+  }
+}
+
+spec fn Store.has_ways_of(self, other: Store) -> Bool {
+  @sets == other.sets
+    and @ways == other.ways
+    and @marks == other.marks
+    and @positions == other.positions
+    and @filled == other.filled
+    and @entries.size == other.entries.size
+}
+
+spec fn Store.is_live(self, way: Int) -> Bool { 0 <= way < @marks.size and @marks[way] > vacant }
