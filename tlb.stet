@@ -90,7 +90,9 @@ pub simd fn Machine.complete(edit self, core: Int, space: Space) -> ignorable Sh
 
   targets = @holders.of(space)
   count = targets.count()
-  targets.each(holder => {
+  var next = 0
+  while targets.first_from(next) is some(holder) {
+    next = holder + 1
     edit target = @cores[holder]
     if target.running is none {
       target.put_off(batch)
@@ -104,7 +106,7 @@ pub simd fn Machine.complete(edit self, core: Int, space: Space) -> ignorable Sh
       if shootdown.interrupts.is_empty() { shootdown.interrupts.reserve(count) }
       shootdown.interrupts.push(Interrupt { from: core, to: holder, space, work: batch.work })
     }
-  })
+  }
 
   shootdown
 }

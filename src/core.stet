@@ -134,7 +134,6 @@ fn Core.run(edit self, space: Space, edit holders: Holders) -> Tag {
 
 fn Core.flush(edit self, edit holders: Holders) {
   @buffer.flush()
-  number = @number
-  @tags.clear(space => holders.remove(space, number))
+  @tags.clear(@number, edit holders)
   @tally.flushes += 1
 }
