@@ -33,6 +33,13 @@ pub type Machine {
   holders: Holders = Holders(),
   batches: Map<Space, Batch> = Map(),  // The unmappings that haven't been completed.
 }
+  claim are_in_step(@cores, @holders)
+
+spec fn are_in_step(cores: [Core], holders: Holders) -> Bool {
+  every number, core in cores {
+    core.number == number and core.is_valid() and core.is_listed_in(holders)
+  }
+}
 
 pub fn Machine.new(config: Config) -> Machine {
   Machine { config, cores: List.filled_by(config.cores, number => Core(number, config)) }
@@ -92,6 +99,8 @@ pub simd fn Machine.complete(edit self, core: Int, space: Space) -> ignorable Sh
   count = targets.count()
   var next = 0
   while targets.first_from(next) is some(holder) {
+    invariant are_in_step(@cores, @holders)
+
     next = holder + 1
     edit target = @cores[holder]
     if target.running is none {

@@ -7,22 +7,25 @@ import ./batch { Batch }
 import ./buffer { Buffer }
 import ./config { Config }
 import ./holders { Holders }
-import ./keys { empty_key, page_of }
+import ./keys { idle_prefix, key_of, page_of, tag_of }
 import ./reports { Access, Counts, Switch, Work }
 import ./tags { Tags }
 
 pub type Core {
   buffer: Buffer,
   pub readonly running: Space? = none,  // None while the core is idle.
-  number: Size,
+  pub readonly number: Size,
   last_tag: Tag,
   tags: Tags = Tags(),        // Every space that has run here since the last full flush.
   backlog: Batch,             // The work that has been put off since the core went idle.
   tally: Counts = Counts {},  // All but the hits.
 }
-  claim @running is none or any tag: Tag { @buffer.has_selected(tag) }
 
 pub fn Core.new(number: Size, config: Config) -> Core {
+  claim result.is_valid() and result.number == number and result.running is none
+  claim every space: Space { not result.has_run(space) }
+  claim result.interrupts_received() == 0
+
   Core {
     buffer: Buffer(config.sets, config.ways),
     number,
@@ -33,6 +36,8 @@ pub fn Core.new(number: Size, config: Config) -> Core {
 
 // Each use of the buffer is a hit or a miss, so a hit needs no count of its own.
 pub fn Core.counts(self) -> Counts {
+  claim result.interrupts_received == @interrupts_received()
+
   Counts { ..@tally, hits: @buffer.use_count() - @tally.misses }
 }
 
@@ -41,6 +46,14 @@ pub inline fn Core.access<E>(
   page: Page,
   walk: fn(Space, Page) -> Frame? fails E,
 ) -> Access fails E {
+  proved require @is_valid()
+  claim @is_valid() and @has_accessed(old self)
+  claim if succeeds {
+    @running is some(space) and @has_answered(old self, space, page, result)
+  } else {
+    identical(self, old self)
+  }
+
   key = @buffer.key_for(page)
   if @buffer.try_guess(key) is some(frame) { return :hit(frame) }
   @search_or_walk(key, walk)
@@ -53,7 +66,14 @@ simd fn Core.search_or_walk<E>(
   key: u64,
   walk: fn(Space, Page) -> Frame? fails E,
 ) -> Access fails E {
-  proved require @running is none or key != empty_key
+  proved require @is_valid()
+  proved require if @running is some(space) { @tags.tag_for(space) == tag_of(key) }
+  claim @is_valid() and @has_accessed(old self)
+  claim if succeeds {
+    @running is some(space) and @has_answered(old self, space, page_of(key), result)
+  } else {
+    identical(self, old self)
+  }
 
   space = @running else panic("an idle core can't access memory")
   if @buffer.look_up(key) is some(frame) { return :hit(frame) }
@@ -68,6 +88,15 @@ simd fn Core.search_or_walk<E>(
 }
 
 pub fn Core.switch_to(edit self, space: Space, edit holders: Holders) -> Switch {
+  proved require @is_valid(), @is_listed_in(holders)
+  claim @is_valid() and @is_listed_in(holders) and holders.differs_only_at(@number, old holders)
+  claim @running == space and @has_no_more_than(old self)
+  claim every other: Space {
+    @has_run(other) == (other == space or ((old self).has_run(other) and result.work != :flush))
+  }
+
+  claim @interrupts_received() == (old self).interrupts_received()
+
   is_out_of_tags = @tags.count == @last_tag and @tags.get(space) is none
   backlog = replace(edit @backlog, Batch(@backlog.limit))
   work: Work = if is_out_of_tags {
@@ -82,6 +111,9 @@ pub fn Core.switch_to(edit self, space: Space, edit holders: Holders) -> Switch 
 }
 
 pub fn Core.go_idle(edit self) {
+  proved require @is_valid()
+  claim @is_valid() and @running is none and @has_no_more_than(old self)
+
   @running = none
   @buffer.select(none)
 }
@@ -89,22 +121,50 @@ pub fn Core.go_idle(edit self) {
 // An idle core can't use its entries, so the work can wait for the switch that wakes it.
 pub fn Core.put_off(edit self, batch: Batch) {
   require @running is none
+  claim @has_no_more_than(old self) and @is_clear_of(batch)
 
   @tally.deferrals += 1
   @backlog.add_all(batch)
 }
 
 pub inline fn Core.interrupt(edit self, batch: Batch, edit holders: Holders) {
+  proved require @is_valid(), @is_listed_in(holders)
+  claim @is_valid() and @is_listed_in(holders) and holders.differs_only_at(@number, old holders)
+  claim @running == old @running and @has_run_as(old self, batch.work == :flush)
+  claim @has_no_more_than(old self) and @is_clear_of(batch)
+  claim @interrupts_received() == (old self).interrupts_received() + 1
+
   @tally.interrupts_received += 1
   @apply(batch, edit holders)
 }
 
 // The core must hold every space that the batch lists.
 pub inline fn Core.apply(edit self, batch: Batch, edit holders: Holders) {
+  proved require @is_valid(), @is_listed_in(holders)
+  claim @is_valid() and @is_listed_in(holders) and holders.differs_only_at(@number, old holders)
+  claim @running == old @running and @has_run_as(old self, batch.work == :flush)
+  claim @has_no_more_than(old self) and @is_clear_of(batch)
+  claim @interrupts_received() == (old self).interrupts_received()
+
   match batch.work {
     :nothing => {}
     :invalidate(pages) => {
-      for listed in batch.invalidations {
+      for at, listed in batch.invalidations {
+        invariant @buffer.prefix == old @buffer.prefix
+        invariant every key: u64 {
+          every frame: Frame {
+            if @buffer.holds(key, frame) { (old @buffer).holds(key, frame) }
+          }
+        }
+
+        invariant every done in batch.invalidations[..at] {
+          every page: Page {
+            every frame: Frame {
+              if done.span.has(page) { not @holds(done.space, page, frame) }
+            }
+          }
+        }
+
         tag = @tags.get(listed.space) else panic("only a space's holders are given its work")
         @buffer.invalidate(tag, listed.span)
       }
@@ -122,6 +182,13 @@ pub inline fn Core.apply(edit self, batch: Batch, edit holders: Holders) {
 
 // The space must have a tag already, or one must be free.
 fn Core.run(edit self, space: Space, edit holders: Holders) -> Tag {
+  proved require @has_clean_free_tags(), @is_listed_in(holders), @backlog.work == :nothing
+  claim @is_valid() and @is_listed_in(holders) and holders.differs_only_at(@number, old holders)
+  claim @running == space and @has_no_more_than(old self)
+  claim every other: Space {
+    @has_run(other) == (other == space or (old self).has_run(other))
+  }
+
   tag = @tags.get(space) else {
     holders.add(space, @number)
     @tags.add(space)
@@ -133,7 +200,110 @@ fn Core.run(edit self, space: Space, edit holders: Holders) -> Tag {
 }
 
 fn Core.flush(edit self, edit holders: Holders) {
+  proved require @is_listed_in(holders)
+  claim @has_clean_free_tags()
+    and @is_listed_in(holders)
+    and holders.differs_only_at(@number, old holders)
+  claim every space: Space { not @has_run(space) }
+  claim @buffer.prefix == old @buffer.prefix
+    and @interrupts_received() == (old self).interrupts_received()
+
   @buffer.flush()
   @tags.clear(@number, edit holders)
   @tally.flushes += 1
+}
+
+// The claims above are written in terms of these definitions, which are never compiled.
+
+// Whether it has run the space since its last full flush.
+pub spec fn Core.has_run(self, space: Space) -> Bool { @tags.tag_for(space) is not none }
+
+// Whether an access would hit, now or once the core has woken and switched to the space.
+pub spec fn Core.can_use(self, space: Space, page: Page, frame: Frame) -> Bool {
+  @holds(space, page, frame) and not @backlog.covers(space, page)
+}
+
+spec fn Core.holds(self, space: Space, page: Page, frame: Frame) -> Bool {
+  @tags.tag_for(space) is some(tag) and @buffer.holds(key_of(tag, page), frame)
+}
+
+pub spec fn Core.interrupts_received(self) -> Int { @tally.interrupts_received }
+
+// Every public function takes this for granted, and keeps it true.
+pub spec fn Core.is_valid(self) -> Bool {
+  @has_clean_free_tags()
+    and if @running is some(space) {
+      @has_run(space) and @buffer.has_selected(@tags.tag_for(space)) and @backlog.work == :nothing
+    } else {
+      @buffer.has_selected(none)
+    }
+}
+
+// No entry has a tag that's free, so a tag's next owner starts with nothing.
+spec fn Core.has_clean_free_tags(self) -> Bool {
+  every key: u64 {
+    every frame: Frame {
+      if @buffer.holds(key, frame) { tag_of(key) <= @tags.count }
+    }
+  }
+}
+
+pub spec fn Core.is_listed_in(self, holders: Holders) -> Bool {
+  every space: Space { holders.has(space, @number) == @has_run(space) }
+}
+
+// Whether it can use only what the other core could.
+pub spec fn Core.has_no_more_than(self, other: Core) -> Bool {
+  every space: Space {
+    every page: Page {
+      every frame: Frame {
+        if @can_use(space, page, frame) { other.can_use(space, page, frame) }
+      }
+    }
+  }
+}
+
+// Whether it can use nothing that the batch covers.
+pub spec fn Core.is_clear_of(self, batch: Batch) -> Bool {
+  every space: Space {
+    every page: Page {
+      every frame: Frame {
+        if @can_use(space, page, frame) { not batch.covers(space, page) }
+      }
+    }
+  }
+}
+
+// Whether it has run what the other core had, or after a flush, just the space that it's running.
+pub spec fn Core.has_run_as(self, other: Core, was_flushed: Bool) -> Bool {
+  every space: Space {
+    @has_run(space) == if was_flushed { @running == space } else { other.has_run(space) }
+  }
+}
+
+// Whether it's what the other core could become by an access with this result.
+pub spec fn Core.has_answered(self, other: Core, space: Space, page: Page, access: Access) -> Bool {
+  was_absent = every frame: Frame { not other.can_use(space, page, frame) }
+  is_right = match access {
+    :hit(frame) => other.can_use(space, page, frame)
+    :miss(frame) => was_absent and @can_use(space, page, frame)
+    :fault => was_absent
+  }
+
+  is_right and every used_space: Space {
+    every used_page: Page {
+      every frame: Frame {
+        if @can_use(used_space, used_page, frame) {
+          other.can_use(used_space, used_page, frame)
+            or (used_space == space and used_page == page and access == :miss(frame))
+        }
+      }
+    }
+  }
+}
+
+// An access changes nothing but the buffer and its own counts.
+spec fn Core.has_accessed(self, other: Core) -> Bool {
+  identical(self, Core { ..other, buffer: @buffer, tally: @tally })
+    and @interrupts_received() == other.interrupts_received()
 }
