@@ -34,14 +34,24 @@ pub type Machine {
   batches: Map<Space, Batch> = Map(),  // The unmappings that haven't been completed.
 }
   claim are_in_step(@cores, @holders)
-
-spec fn are_in_step(cores: [Core], holders: Holders) -> Bool {
-  every number, core in cores {
-    core.number == number and core.is_valid() and core.is_listed_in(holders)
+  claim every method { @cores.size == old @cores.size }
+  // Nothing but `complete` interrupts a core.
+  claim every method except [complete] {
+    every core in 0..@cores.size { @interrupts_to(core) == (old self).interrupts_to(core) }
   }
-}
 
 pub fn Machine.new(config: Config) -> Machine {
+  claim every core: Int { result.has_core(core) == (0 <= core < config.cores) }
+  claim every core in 0..config.cores {
+    result.running(core) is none and result.interrupts_to(core) == 0
+  }
+
+  claim every core: Int {
+    every space: Space { not result.has_run(core, space) }
+  }
+
+  claim every translation: Translation { not result.can_use(translation) }
+
   Machine { config, cores: List.filled_by(config.cores, number => Core(number, config)) }
 }
 
@@ -49,6 +59,14 @@ pub fn Machine.new(config: Config) -> Machine {
 // its buffer and starts a new generation of tags. An idle core first does the work that it put off.
 pub fn Machine.switch_to(edit self, core: Int, space: Space) -> ignorable Switch {
   require @has_core(core)
+  claim @running(core) == space and @differs_only_at(core, old self)
+
+  // It brings nothing back, whether the tag is recycled or the core slept through an unmapping.
+  claim @has_no_more_than(old self)
+  claim every other: Space {
+    @has_run(core, other)
+      == (other == space or ((old self).has_run(core, other) and result.work != :flush))
+  }
 
   @cores[core].switch_to(space, edit @holders)
 }
@@ -56,6 +74,8 @@ pub fn Machine.switch_to(edit self, core: Int, space: Space) -> ignorable Switch
 // Makes a core idle until its next switch. It keeps its entries, and isn't interrupted.
 pub fn Machine.go_idle(edit self, core: Int) {
   require @has_core(core)
+  claim @running(core) is none and @differs_only_at(core, old self) and @has_no_more_than(old self)
+  claim every space: Space { @has_run(core, space) == (old self).has_run(core, space) }
 
   @cores[core].go_idle()
 }
@@ -71,6 +91,33 @@ pub inline fn Machine.access<E>(
   walk: fn(Space, Page) -> Frame? fails E,
 ) -> Access fails E {
   require @has_core(core)
+  claim if fails { identical(self, old self) }
+  claim @running(core) == (old self).running(core) and @differs_only_at(core, old self)
+  claim every space: Space { @has_run(core, space) == (old self).has_run(core, space) }
+
+  // It hits exactly when the core can use a translation of this page of the running space.
+  claim if succeeds {
+    @running(core) is some(space) and match result {
+      :hit(frame) => (old self).can_use(Translation { core, space, page, frame })
+      :miss(_) | :fault => every frame: Frame {
+        not (old self).can_use(Translation { core, space, page, frame })
+      }
+    }
+  }
+
+  // A miss loads its own translation, and nothing else is ever loaded.
+  claim if succeeds and result is :miss(frame) and @running(core) is some(space) {
+    @can_use(Translation { core, space, page, frame })
+  }
+
+  claim every loaded: Translation {
+    if succeeds and @can_use(loaded) and not (old self).can_use(loaded) {
+      loaded.core == core
+        and @running(core) == loaded.space
+        and loaded.page == page
+        and result == :miss(loaded.frame)
+    }
+  }
 
   @cores[core].access(page, walk)
 }
@@ -79,17 +126,68 @@ pub inline fn Machine.access<E>(
 // go on using the old translations until the batch is completed.
 pub fn Machine.unmap(edit self, space: Space, first: Page, count: Size = 1) {
   require first + count <= page_count
+  claim identical(@cores, old @cores) and @has_every_unmapping_of(old self)
+  claim every page in first..first + count { @is_unmapping(space, page) }
 
   @batches.get_or_insert(space, Batch(@config.max_invalidations)).add(space, Span { first, count })
 }
 
 // Unmaps every page, as when a process exits. Once that's completed, its Space can be reused.
-pub fn Machine.unmap_all(edit self, space: Space) { @unmap(space, 0, page_count) }
+pub fn Machine.unmap_all(edit self, space: Space) {
+  claim identical(@cores, old @cores) and @has_every_unmapping_of(old self)
+  claim every page: Page { @is_unmapping(space, page) }
+
+  @unmap(space, 0, page_count)
+}
 
 // Has a core complete all of the space's unmappings, after which no core can use their old
 // translations. Change the page table first, or the next walk will load them again.
 pub simd fn Machine.complete(edit self, core: Int, space: Space) -> ignorable Shootdown {
   require @has_core(core)
+
+  // No core can use an unmapped page, even if it's idle. Other spaces' batches stay open.
+  claim every used: Translation {
+    if @can_use(used) {
+      (old self).can_use(used)
+        and not (used.space == space and (old self).is_unmapping(space, used.page))
+    }
+  }
+
+  claim every other: Space {
+    every page: Page {
+      @is_unmapping(other, page) == (other != space and (old self).is_unmapping(other, page))
+    }
+  }
+
+  // Only a busy core that has run the space is interrupted, and only once.
+  claim every sent in result.interrupts {
+    (old self).has_run(sent.to, space)
+      and (old self).running(sent.to) is not none
+      and sent.to != core
+      and sent.from == core
+      and sent.space == space
+  }
+
+  claim is_in_order(result.interrupts)
+
+  // The report agrees with the counts, and no busy core is disturbed without being reported.
+  claim every other in 0..@cores.size {
+    @interrupts_to(other)
+      == (old self).interrupts_to(other) + if has_interrupt(result, other) { 1 } else { 0 }
+  }
+
+  claim every other in 0..@cores.size {
+    other == core
+      or (old self).running(other) is none
+      or has_interrupt(result, other)
+      or identical(@cores[other], (old @cores)[other])
+  }
+
+  // Each core goes on as it was, and forgets what it has run exactly when a flush is reported.
+  claim every other in 0..@cores.size {
+    @running(other) == (old self).running(other)
+      and @cores[other].has_run_as((old @cores)[other], has_flush(result, core, other))
+  }
 
   var shootdown = Shootdown {}
   batch = @batches.swap_remove(space) else return shootdown
@@ -99,7 +197,31 @@ pub simd fn Machine.complete(edit self, core: Int, space: Space) -> ignorable Sh
   count = targets.count()
   var next = 0
   while targets.first_from(next) is some(holder) {
-    invariant are_in_step(@cores, @holders)
+    invariant are_in_step(@cores, @holders) and @cores.size == old @cores.size
+    invariant every other, now in @cores {
+      if other < next and targets.has(other) {
+        now.has_taken(batch, (old @cores)[other], other == core)
+      } else {
+        identical(now, (old @cores)[other])
+      }
+    }
+
+    invariant is_in_order(shootdown.interrupts)
+    invariant every sent in shootdown.interrupts {
+      sent == Interrupt { from: core, to: sent.to, space, work: batch.work } and 0 <= sent.to < next
+    }
+
+    invariant every other: Int {
+      has_interrupt(shootdown, other)
+        == (other < next and targets.has(other) and other != core and (old self).is_busy(other))
+    }
+
+    invariant shootdown.local_work
+      == if core < next and targets.has(core) and (old self).is_busy(core) {
+        batch.work
+      } else {
+        :nothing
+      }
 
     next = holder + 1
     edit target = @cores[holder]
@@ -131,6 +253,81 @@ pub fn Machine.running(self, core: Int) -> Space? {
 
 pub fn Machine.counts(self, core: Int) -> Counts {
   require @has_core(core)
+  claim result.interrupts_received == @interrupts_to(core)
 
   @cores[core].counts()
+}
+
+// The claims above are written in terms of these definitions, which are never compiled.
+
+pub spec data Translation { core: Int, space: Space, page: Page, frame: Frame }
+
+// Whether the core would hit on it, now or after switching to the space, unless it's evicted or
+// flushed first.
+pub spec fn Machine.can_use(self, translation: Translation) -> Bool {
+  Translation { core, space, page, frame } = translation
+  0 <= core < @cores.size and @cores[core].can_use(space, page, frame)
+}
+
+// Whether the core has run the space since its last full flush.
+pub spec fn Machine.has_run(self, core: Int, space: Space) -> Bool {
+  0 <= core < @cores.size and @cores[core].has_run(space)
+}
+
+// Whether completing the space's batch would drop the page.
+pub spec fn Machine.is_unmapping(self, space: Space, page: Int) -> Bool {
+  @batches.get(space) is some(batch) and batch.covers(space, page)
+}
+
+pub spec fn Machine.interrupts_to(self, core: Int) -> Int {
+  if 0 <= core < @cores.size { @cores[core].interrupts_received() } else { 0 }
+}
+
+pub spec fn has_interrupt(shootdown: Shootdown, core: Int) -> Bool {
+  any sent in shootdown.interrupts { sent.to == core }
+}
+
+// Whether a shootdown that `from` completed says that this core flushed.
+pub spec fn has_flush(shootdown: Shootdown, from: Int, core: Int) -> Bool {
+  (core == from and shootdown.local_work == :flush)
+    or any sent in shootdown.interrupts { sent.to == core and sent.work == :flush }
+}
+
+spec fn is_in_order(interrupts: [Interrupt]) -> Bool {
+  every at, sent in interrupts {
+    every earlier in 0..at { interrupts[earlier].to < sent.to }
+  }
+}
+
+spec fn Machine.is_busy(self, core: Int) -> Bool {
+  0 <= core < @cores.size and @cores[core].running is not none
+}
+
+spec fn Machine.has_no_more_than(self, other: Machine) -> Bool {
+  every used: Translation {
+    if @can_use(used) { other.can_use(used) }
+  }
+}
+
+spec fn Machine.has_every_unmapping_of(self, other: Machine) -> Bool {
+  every space: Space {
+    every page: Page {
+      if other.is_unmapping(space, page) { @is_unmapping(space, page) }
+    }
+  }
+}
+
+spec fn Machine.differs_only_at(self, core: Int, other: Machine) -> Bool {
+  identical(@batches, other.batches)
+    and @cores.size == other.cores.size
+    and every number in 0..@cores.size {
+      number == core or identical(@cores[number], other.cores[number])
+    }
+}
+
+// A space's holders are exactly the cores that have run it since their last full flush.
+spec fn are_in_step(cores: [Core], holders: Holders) -> Bool {
+  every number, core in cores {
+    core.number == number and core.is_valid() and core.is_listed_in(holders)
+  }
 }

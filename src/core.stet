@@ -307,3 +307,14 @@ spec fn Core.has_accessed(self, other: Core) -> Bool {
   identical(self, Core { ..other, buffer: @buffer, tally: @tally })
     and @interrupts_received() == other.interrupts_received()
 }
+
+// Whether it's what the other core becomes by doing its share of a shootdown, or putting that off.
+pub spec fn Core.has_taken(self, batch: Batch, other: Core, is_completing: Bool) -> Bool {
+  is_busy = other.running is not none
+  interrupts = if is_busy and not is_completing { 1 } else { 0 }
+  @has_no_more_than(other)
+    and @is_clear_of(batch)
+    and @running == other.running
+    and @has_run_as(other, is_busy and batch.work == :flush)
+    and @interrupts_received() == other.interrupts_received() + interrupts
+}
