@@ -91,7 +91,6 @@ pub inline fn Machine.access<E>(
   walk: fn(Space, Page) -> Frame? fails E,
 ) -> Access fails E {
   require @has_core(core)
-  claim if fails { identical(self, old self) }
   claim @running(core) == (old self).running(core) and @differs_only_at(core, old self)
   claim every space: Space { @has_run(core, space) == (old self).has_run(core, space) }
 
@@ -103,6 +102,8 @@ pub inline fn Machine.access<E>(
         not (old self).can_use(Translation { core, space, page, frame })
       }
     }
+  } else {
+    identical(self, old self)
   }
 
   // A miss loads its own translation, and nothing else is ever loaded.
@@ -154,7 +155,7 @@ pub simd fn Machine.complete(edit self, core: Int, space: Space) -> ignorable Sh
   }
 
   claim every other: Space {
-    every page: Page {
+    every page: Int {
       @is_unmapping(other, page) == (other != space and (old self).is_unmapping(other, page))
     }
   }
@@ -184,9 +185,16 @@ pub simd fn Machine.complete(edit self, core: Int, space: Space) -> ignorable Sh
   }
 
   // Each core goes on as it was, and forgets what it has run exactly when a flush is reported.
-  claim every other in 0..@cores.size {
-    @running(other) == (old self).running(other)
-      and @cores[other].has_run_as((old @cores)[other], has_flush(result, core, other))
+  claim every other: Int {
+    if @has_core(other) { @running(other) == (old self).running(other) }
+  }
+
+  claim every other: Int {
+    every ran: Space {
+      @has_run(other, ran)
+        == ((old self).has_run(other, ran)
+          and (not has_flush(result, core, other) or @running(other) == ran))
+    }
   }
 
   var shootdown = Shootdown {}
@@ -311,7 +319,7 @@ spec fn Machine.has_no_more_than(self, other: Machine) -> Bool {
 
 spec fn Machine.has_every_unmapping_of(self, other: Machine) -> Bool {
   every space: Space {
-    every page: Page {
+    every page: Int {
       if other.is_unmapping(space, page) { @is_unmapping(space, page) }
     }
   }
