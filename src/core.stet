@@ -150,13 +150,6 @@ pub inline fn Core.apply(edit self, batch: Batch, edit holders: Holders) {
     :nothing => {}
     :invalidate(pages) => {
       for at, listed in batch.invalidations {
-        invariant @buffer.prefix == old @buffer.prefix
-        invariant every key: u64 {
-          every frame: Frame {
-            if @buffer.holds(key, frame) { (old @buffer).holds(key, frame) }
-          }
-        }
-
         invariant every done in batch.invalidations[..at] {
           every page: Page {
             every frame: Frame {

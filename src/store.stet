@@ -131,7 +131,6 @@ pub inline fn Store.find(self, key: u64) -> Way? {
   start = @set_start(key)
   var at = start
   loop {
-    invariant start <= at
     invariant every way in start..at {
       if @is_live(way) { @entry(way).key != key }
     }
@@ -321,8 +320,6 @@ fn Store.drop_copies(edit self, edit slots: Slots) {
   claim @has_entries_of(old self) and slots.is_empty()
 
   for slot in 0..slot_count {
-    invariant @has_entries_of(old self)
-
     if not slots.is_empty_at(u8(slot)) {
       @entries[@originals[slot]].last_used = slots.time_of(u8(slot))
     }
@@ -342,8 +339,6 @@ inline fn Store.find_vacancy(self, start: Way) -> Way? {
 
   var at = start
   loop {
-    invariant start <= at and every way in start..at { @is_live(way) }
-
     marks = @marks[at..at + group]
     vacancies = bitmask_x16(lane => marks[lane] <= vacant)
     at += vacancies.trailing_zeros()  // A whole group, if there are none.
@@ -364,8 +359,6 @@ simd fn Store.evict(edit self, start: Way, edit slots: Slots) -> Way {
   }
 
   for _ in 0..=slot_count {
-    invariant @has_entries_of(old self) and @has_originals_of(slots)
-
     var oldest = 0, least = Int.max_value()
     for at, position in @positions[start..start + @ways] {
       time = @entries[position].last_used

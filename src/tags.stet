@@ -74,7 +74,6 @@ pub fn Tags.clear(edit self, core: Size, edit holders: Holders) {
   }
 
   for at, space in @first_owners.first_items(@count) {
-    invariant holders.differs_only_at(core, old holders)
     invariant every held: Space {
       holders.has(held, core)
         == ((old holders).has(held, core) and not @first_owners[..at].has(held))
@@ -85,7 +84,6 @@ pub fn Tags.clear(edit self, core: Size, edit holders: Holders) {
 
   spec midway = holders
   for space, _ in @others {
-    invariant holders.differs_only_at(core, old holders)
     invariant every held: Space {
       holders.has(held, core)
         == (midway.has(held, core) and (_rest.has(held) or not @others.has(held)))
