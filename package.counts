@@ -9,14 +9,14 @@
 =Buffer_key_for#ceae86ae 4f99c18e 67108864 2a3280
 =Buffer_select#37343019 bb319535 65536 10dd80585b7f00017b10dd8000017f000080
 @./src/core
-=Core_access#9c125e36 209eb538 67108864 bf5d801b74808ee58000017610dd8000018010dd76cb107310dd01000173be4f011b7401a3b8010001019c270100010100017300017510dd800000802a3276
+=Core_access#9c125e36 c3421ad1 67108864 bf5d801b74808ee58000017610dd8000018010dd76cb107310dd01000173be4f0100010128be010001019c270100017300017510dd800000802a3276
 =Core_apply#9d2948fa 0c203024 16384 0004800001801b74820001801b7486f57886000186821880bb3480cb1001000101abc30100010100010100010110dd80c6418000000181eb80abc37a585b7a00017a000080000001
 =Core_flush#690e99e8 e18c575c 16384 360d80
 =Core_go_idle#89334d2e 4f99c18e 16384 2a3280
 =Core_interrupt#6f6c6178 6e30b7bf 131072 8978800001801b74820001801b7486f57886000186821880bb3480cb1001000101abc30100010100010100010110dd80c6418000000181eb80abc379585b79000179000080000001
 =Core_put_off#4a622195 e0f5746c 32768 36cc80
 =Core_run#ebc6e726 c7e1e12b 65536 0001801b7486f57886000186821880bb347bcb107f00017fabc30100010100010100010110dd8000017b43af7f2a3280
-=Core_search_or_walk#31894fa9 82bcea98 2097152 10dd8000038030127f1b748246ba81bbe574bb348100017d585b7d1b748910dd8938b976e0408900017da3b87db7a676000174440c7300017d10dd7f10dd76585b6893a276f7027600000100017fd7447d6e127d1b748510dd8538b977e04085b1767da3b87dfa7577487877000177440c6d00000171e67c00017c10dd7d10dd77585b66cb1077cb1077cb1077baff771b7401a0d001dbd301fe587710dd01585b01599b7793a274f70274000001af207593a2018bd901000001447575b0df75191c75585b7500017700000100017c10dd8000007982518000038010dd7f585b5e30127f77167d10dd7d1b7489c92b89bb34011b7401c92b0100017dec147f191c7f00000110dd7c585b5becb87c6e127c1b7485cb108438b984e040841f607c000101a3b87c00017c10dd7c00017c585b019e657cae727cfc727412167c93a2018bd90100000144757cb0df7c191c7ca3117cb2a980000001000001f9e501000001000001
+=Core_search_or_walk#31894fa9 00fbf6b1 2097152 10dd8000038030127f1b748246ba81bbe574bb348100017d585b7d1b748910dd8938b976e0408900017da3b87db7a676000174440c7300017d10dd7f10dd76585b6893a276f7027600000100017fd7447d6e127d1b748510dd8538b977e04085b1767da3b87dfa7577487877000177440c6d00000171e67c00017c10dd7d10dd77585b66cb1077cb1077cb1077baff771b7401a0d001dbd301fe587710dd01585b01599b7793a274f70274000001af207593a2018bd901000001447575b0df75191c75585b7500017700000100017c10dd8000007982518000038010dd7f585b5e30127f77167d10dd7d1b7489c92b89bb34011b7401c92b0100017dec147f191c7f00000110dd7c585b5becb87c6e127c1b7485cb108438b984e040841f607c000101a3b87c00017c10dd7c00017c585b0110dd7c0dd77cfc727412167c93a2018bd90100000144757cb0df7c191c7ca3117cb2a980000001000001f9e501000001000001
 =Core_switch_to#74834f31 305619af 65536 10dd800001721b7479f57878000178821872bb3471cb106f00016fabc301000101000101000101253e723e8080585b6f0004800001791b747d00017c1b7482f5788200018282187cbb347ccb1001000101abc30100010100010100010110dd7cc6417c00000181eb79abc377585b010001770001802a3280000001
 @./src/holders
 =CoreSet_count#6015a6d4 c9818d17 16384 577180b78280000001
@@ -50,9 +50,9 @@
 =mark_of#bb26212d f026ad56 2097152 e51080
 @./src/tags
 =Tags_add#63e2621c e47390f8 65536 1b748000018093a201ffa101f9e580000001
-=Tags_clear#3abe4bbe c00ad6dc 16384 1030801b7484c641840001801b7480c641012a3280
+=Tags_clear#47a06e5f c00ad6dc 16384 1030801b7484c641840001801b7480c641012a3280
 @./tlb
-=Machine_complete#e6d393d1 2617b25c 16384 abc3803e808000000143af80a3b88611fb86abc38100017e00018110dd85585b80abc38500017e000185000185440c8695b88000018010dd80cb1080000180bb3401cb1001000101162a0110dd809e6501abc30100010100010110dd01585b01abc301000101000101000101000101000080000001
+=Machine_complete#e6d393d1 b16ec0e6 16384 abc3803e808000000143af801b7486d4db863ae58654de8010dd8630b686abc38100017e00018110dd85585b80abc38500017e000185000185000186000080000001
 =Machine_go_idle#cfe70406 4f99c18e 16384 2a3280
 =Machine_has_core#fbe7c90a 6381b64b 67108864 cb1080c7c680000001
 =Machine_switch_to#fb8f0e16 4f99c18e 65536 2a3280

@@ -205,6 +205,7 @@ pub simd fn Machine.complete(edit self, core: Int, space: Space) -> ignorable Sh
   count = targets.count()
   var next = 0
   while targets.first_from(next) is some(holder) {
+    decreases @cores.size - next
     invariant are_in_step(@cores, @holders) and @cores.size == old @cores.size
     invariant every other, now in @cores {
       if other < next and targets.has(other) {
