@@ -11,6 +11,7 @@
 3. A core that hasn't run an address space since its last full flush is never interrupted on that space's behalf.
 4. An idle core is never interrupted, and a batch interrupts a busy one at most once.
 5. Every interruption sent is reported.
+6. An access never allocates, unless its walk does.
 
 ## Other rules
 - Tags belong to a core, so a space may have a different one on each. A space that has exited keeps its tag until that core's next full flush.

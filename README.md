@@ -87,15 +87,22 @@ A core takes about 3 KB. A buffer of over 64 entries adds 62 to 94 bytes for eac
 package.counts tells the compiler which branches are usual, which saves a caller about a tenth. After changing the code, take it again with `stet build bench/server.stet --profile --for-package -- tmp/server 30`.
 
 ## What's proved and what's tested
-Proved, for calls that return:
-- Adding pages to a batch, or a batch to a backlog, never leaves a page out: each is listed, or a flush is chosen.
+proved.stet has a simulator with a page table, which keeps its own records of its calls and what they reported. These are proved of it for every `Config`, and any calls in any order:
+- **Once an unmapping completes, no core can use the old translation,** even one that slept through it. An access gives what the running space's table has for that page. The only exception is a hit on a frame that the table used to have there, with no unmapping of the page completed since it changed.
+- **A recycled tag never exposes its previous owner's entries.** By the same claim, an access never gives a frame that its own space didn't have for that page.
+- **A core that hasn't run a space since its last full flush is never interrupted on that space's behalf.**
+- An idle core is never interrupted, and a batch interrupts a busy one at most once.
+
+They rest on the claims of each call in tlb.stet, which your own proofs can use too. Also proved:
+- Every interruption is reported. A core's `interrupts_received` goes up exactly when a shootdown lists it, and a busy core that's neither listed nor completing the batch is left exactly as it was.
+- An access hits exactly when the core has a usable translation of the page, and a miss loads one. If your walk fails, nothing changes.
+- A buffer of any shape returns only what was put in it and not since dropped. An invalidation drops exactly its own tag's pages, and accesses and invalidations use the same keys, which no two pairs of a tag and a page share.
 - Adding pages makes a batch a flush exactly when they take it past its limit. Until then its count is that of the pages listed.
-- No two pairs of a tag and a page share a key in the buffer, and none has an empty entry's key.
-- An access never allocates or frees, unless your walk does.
+- An access never allocates or frees unless your walk does, even in a copy of a machine. You can claim `never allocates` over it.
 
-The three main guarantees are **only tested**:
-- Once an unmapping completes, no core can use the old translation.
-- A recycled tag never exposes its previous owner's entries.
-- A core that hasn't run a space since its last full flush is never interrupted on that space's behalf.
+Where the proofs stop:
+- They cover calls that return. That a valid call doesn't panic is only tested. A call's arguments, and the indexes that aren't proved, are checked at run time.
+- The claims about `access` are proved for the walks in this package, which include a page table and one that fails. Your program's proofs check them again for yours.
+- They say what a core mustn't use, and little about what it keeps. So these are **only tested**: which entry a full set replaces, that a switch or a shootdown drops no more than it has to, when a core runs out of tags, when a backlog becomes a flush, the tags and generations that a switch reports, the `deferred` list, the amounts of work that are reported, and every count but `interrupts_received`.
 
-tests/rules.tests checks those and the other rules in NOTES.md, on random runs and on every run of six steps in a small world. tests/model.tests compares every result and count with a plain version, on small and large buffers. test/large.stet tries 16,384 cores, two million spaces, a buffer of a million entries, and runs of eight million steps against a plain buffer.
+tests/model.tests compares every result and count with a plain version, on small and large buffers. tests/rules.tests checks rules 1 to 5 of NOTES.md as a simulator would, on random runs with small and large buffers, and on every run of six steps in a small world. test/large.stet tries 16,384 cores, two million spaces, a buffer of a million entries, and runs of eight million steps against a plain buffer.

@@ -1,5 +1,5 @@
-// Checks the rules in NOTES.md as a simulator would, knowing nothing of how the machine chooses its
-// work. So a mistake that the plain version shares is still caught here.
+// Checks rules 1 to 5 in NOTES.md as a simulator would, knowing nothing of how the machine chooses
+// its work. So a mistake that the plain version shares is still caught here.
 import random { Rng }
 import tlb { Config, Machine, Space, Work, page_count }
 import ./steps { Shape, Step, cores, long_run, pages, spaces }
