@@ -113,7 +113,16 @@ fn Pair.access(edit self, core: Int, page: Int) {
   @time += 1
   mapped = if @time % 7 == 6 { none } else { some(u64(@time)) }
   expected = @plain.cores[core].access(space, page, mapped)
-  expect @machine.access(core, page, (_, _) => mapped) == expected
+  var walks = List<(Space, Int)>()
+  access = @machine.access(core, page, (walked_space, walked_page) => {
+    walks.push((walked_space, walked_page))
+    mapped
+  })
+
+  expect access == expected
+
+  // A walk may set accessed bits or count cycles, so a needless one is a wrong answer too.
+  if access is :hit(_) { expect walks.is_empty() } else { expect walks == [(space, page)] }
 }
 
 fn Pair.unmap(edit self, space: Space, first: Int, count: Int) {
