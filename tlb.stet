@@ -34,13 +34,15 @@ pub type Machine {
   batches: Map<Space, Batch> = Map(),  // The unmappings that haven't been completed.
 }
   claim are_in_step(@cores, @holders)
-  claim every method { @cores.size == old @cores.size }
+  claim every _, batch in @batches { batch.limit == @config.max_invalidations }
+  claim every method { @config == old @config and @cores.size == old @cores.size }
   // Nothing but `complete` interrupts a core.
   claim every method except [complete] {
     every core in 0..@cores.size { @interrupts_to(core) == (old self).interrupts_to(core) }
   }
 
 pub fn Machine.new(config: Config) -> Machine {
+  claim result.config == config and every space: Space { result.pending_work(space) == :nothing }
   claim every core: Int { result.has_core(core) == (0 <= core < config.cores) }
   claim every core in 0..config.cores {
     result.running(core) is none and result.interrupts_to(core) == 0
@@ -130,6 +132,21 @@ pub fn Machine.unmap(edit self, space: Space, first: Page, count: Size = 1) {
   claim identical(@cores, old @cores) and @has_every_unmapping_of(old self)
   claim every page in first..first + count { @is_unmapping(space, page) }
 
+  // A batch counts the pages that it's given, and becomes a flush exactly when they pass the limit.
+  claim has_grown_by(count, (old self).pending_work(space), @pending_work(space), @config)
+  claim every other: Space {
+    other == space or @pending_work(other) == (old self).pending_work(other)
+  }
+
+  // Until then, it has no page that it wasn't given.
+  claim every other: Space {
+    every page: Int {
+      if @is_unmapping(other, page) and not (old self).is_unmapping(other, page) {
+        other == space and (first <= page < first + count or @pending_work(space) == :flush)
+      }
+    }
+  }
+
   @batches.get_or_insert(space, Batch(@config.max_invalidations)).add(space, Span { first, count })
 }
 
@@ -137,6 +154,9 @@ pub fn Machine.unmap(edit self, space: Space, first: Page, count: Size = 1) {
 pub fn Machine.unmap_all(edit self, space: Space) {
   claim identical(@cores, old @cores) and @has_every_unmapping_of(old self)
   claim every page: Page { @is_unmapping(space, page) }
+  claim every other: Space {
+    @pending_work(other) == if other == space { :flush } else { (old self).pending_work(other) }
+  }
 
   @unmap(space, 0, page_count)
 }
@@ -158,6 +178,17 @@ pub simd fn Machine.complete(edit self, core: Int, space: Space) -> ignorable Sh
     every page: Int {
       @is_unmapping(other, page) == (other != space and (old self).is_unmapping(other, page))
     }
+  }
+
+  // The work that's reported is the batch's, and an empty batch disturbs nobody.
+  claim result.local_work == :nothing or result.local_work == (old self).pending_work(space)
+  claim every sent in result.interrupts { sent.work == (old self).pending_work(space) }
+  claim if (old self).pending_work(space) == :nothing {
+    result == Shootdown {} and identical(@cores, old @cores)
+  }
+
+  claim every other: Space {
+    @pending_work(other) == if other == space { :nothing } else { (old self).pending_work(other) }
   }
 
   // Only a busy core that has run the space is interrupted, and only once.
@@ -288,6 +319,11 @@ pub spec fn Machine.is_unmapping(self, space: Space, page: Int) -> Bool {
   @batches.get(space) is some(batch) and batch.covers(space, page)
 }
 
+// What completing the space's batch would ask of each core that might hold its entries.
+pub spec fn Machine.pending_work(self, space: Space) -> Work {
+  if @batches.get(space) is some(batch) { batch.work } else { :nothing }
+}
+
 pub spec fn Machine.interrupts_to(self, core: Int) -> Int {
   if 0 <= core < @cores.size { @cores[core].interrupts_received() } else { 0 }
 }
@@ -300,6 +336,12 @@ pub spec fn has_interrupt(shootdown: Shootdown, core: Int) -> Bool {
 pub spec fn has_flush(shootdown: Shootdown, from: Int, core: Int) -> Bool {
   (core == from and shootdown.local_work == :flush)
     or any sent in shootdown.interrupts { sent.to == core and sent.work == :flush }
+}
+
+spec fn has_grown_by(count: Int, before: Work, after: Work, config: Config) -> Bool {
+  total = count + if before is :invalidate(pages) { pages } else { 0 }
+  if before == :flush or total > config.max_invalidations { return after == :flush }
+  if total == 0 { after == :nothing } else { after is :invalidate(pages) and pages == total }
 }
 
 spec fn is_in_order(interrupts: [Interrupt]) -> Bool {
