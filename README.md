@@ -38,7 +38,7 @@ Cores are numbered from 0, and start out idle. Page numbers are below 2^52, and 
 | `go_idle(core)` | Makes a core idle until its next switch. |
 | `access(core, page, walk)` | Returns `:hit(frame)`, `:miss(frame)` or `:fault`. Calls your `walk` unless it's a hit. |
 | `unmap(space, first, count = 1)` | Adds pages to the space's batch. Use it for a changed mapping too. Cores can still use the old translations. |
-| `unmap_all(space)` | Adds every page. Complete this before you reuse a space's number. |
+| `unmap_all(space)` | Adds every page. Complete this before you reuse a space's number. Switch cores away from the space first, or they'll be interrupted for the number's next owner. |
 | `complete(core, space)` | Carries out the batch. Returns the core's `local_work`, the `interrupts` sent and the cores that `deferred`. |
 | `running(core)`, `counts(core)`, `has_core(core)` | Return a core's space, its totals, and whether it exists. |
 

@@ -150,6 +150,25 @@ test "a space's name can be reused once all of it has been unmapped" {
   expect machine.touch(1, each(0, page_count - 1), 71) == :miss(71)
 }
 
+test "a reused name interrupts only the cores that were running it when its exit completed" {
+  var machine = warm_machine(4)
+  machine.switch_to(2, shell)
+  machine.go_idle(3)
+  machine.unmap_all(editor)
+  machine.complete(0, editor)
+  for core in 1..4 { machine.switch_to(core, shell) }
+
+  // Core 1 ran the old space after its flush, and can't tell that from the new one.
+  expect targets(machine.shoot(editor, 7)) == [1]
+}
+
+test "a shootdown's flush gives the running space the first tag" {
+  var machine = warm_machine(2)
+  expect machine.switch_to(1, shell).tag == 2
+  expect targets(machine.shoot(editor, 0, 5)) == [1]
+  expect machine.switch_to(1, shell) == Switch { tag: 1, generation: 1, work: :nothing }
+}
+
 test "a shootdown reaches more cores than a word has bits" {
   var machine = warm_machine(130)
   expect targets(machine.shoot(editor, 7)) == List.filled_by(129, at => at + 1)
