@@ -5,6 +5,7 @@
 - **Is a reused number a new address space, for rule 3?** Here a space is its number, and an exit looks like an exec, which carries on. So a core that's running a space when its `unmap_all` completes is interrupted for the number's next owner too, until its next full flush. A call that ends a space could prevent that.
 - **Who keeps the page tables?** SPEC.md's inputs have no mappings, so the simulator does, and a miss calls its walk. It has to change its table before it completes an unmapping, or the walk brings the old translation back.
 - **Does a shootdown take time?** Here it's one step, in which every interruption is sent and handled. The window for stale translations lies between `unmap` and `complete`.
+- **Should very wide sets, or tens of thousands of cores, be cheap?** SPEC.md gives no sizes, so the package is built for those of real hardware, and README.md says what larger ones cost. An index for each set and sparse sets of cores would cut those costs, for more code and proof.
 
 ## Rules that must always hold
 1. Once an unmapping completes, no core can use the old translation, even one that slept through it.

@@ -82,7 +82,12 @@ Each core has 64 slots, and a hit usually looks at just one of them. A buffer of
 | A switch | 27 ns, or 45 ns if each needs a new tag |
 | Unmapping and completing a page | 25 to 50 ns for each core that might hold it |
 
-A core takes about 3 KB. A buffer of over 64 entries adds 62 to 94 bytes for each. All of that is allocated at the start, so that an access never has to.
+A core takes about 3 KB. A buffer of over 64 entries adds 69 to 101 bytes for each. All of that is allocated at the start, so that an access never has to.
+
+Three settings cost much more when they're far beyond real hardware's:
+- **`ways`.** A miss, a fault and an invalidation each search a whole set, even an empty one. With 1 × 2^20 that takes 100 µs, so model a buffer that never fills with many sets, such as 65,536 × 16.
+- **`cores`.** Each space that has a tag takes a bit for every core up to the highest that has run it. With eight spaces of their own each, 4,096 cores take 23 MB in all, 16,384 take 220 MB and 65,536 take 2.3 GB. At 16,384, a shootdown or a switch that needs a tag takes up to 400 ns more.
+- **`max_invalidations`.** An idle core keeps 24 bytes for each `unmap` that it sleeps through, until its backlog passes this limit. With 2^32, a million of them and 63 idle cores take 1.5 GB.
 
 package.counts tells the compiler which branches are usual, which saves a caller about a tenth. After changing the code, take it again with `stet build bench/server.stet --profile --for-package -- tmp/server 30`.
 
