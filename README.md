@@ -102,12 +102,16 @@ They rest on the claims of each call in tlb.stet, which your own proofs can use 
 - Every interruption is reported. A core's `interrupts_received` goes up exactly when a shootdown lists it, and a busy core that's neither listed nor completing the batch is left exactly as it was.
 - An access hits exactly when the core has a usable translation of the page, and a miss loads one. If your walk fails, nothing changes.
 - A buffer of any shape returns only what was put in it and not since dropped. An invalidation drops exactly its own tag's pages, and accesses and invalidations use the same keys, which no two pairs of a tag and a page share.
-- Adding pages makes a batch a flush exactly when they take it past its limit. Until then its count is that of the pages listed.
+- A batch becomes a flush exactly when it's given more than `max_invalidations` pages. Until then it has just those pages, and counts them. Each interruption reports that work, and completing an empty batch disturbs no core.
 - An access never allocates or frees unless your walk does, even in a copy of a machine. You can claim `never allocates` over it.
 
 Where the proofs stop:
 - They cover calls that return. That a valid call doesn't panic is only tested. A call's arguments, and the indexes that aren't proved, are checked at run time.
 - The claims about `access` are proved for the walks in this package, which include a page table and one that fails. Your program's proofs check them again for yours.
-- They say what a core mustn't use, and little about what it keeps. So these are **only tested**: which entry a full set replaces, that a switch or a shootdown drops no more than it has to, when a core runs out of tags, when a backlog becomes a flush, the tags and generations that a switch reports, the `deferred` list, the amounts of work that are reported, and every count but `interrupts_received`.
+- They say what a core mustn't use, and little about what it keeps or reports. So these are **only tested**:
+  - that a buffer has the shape that you asked for, and loses an entry only to an unmapping, a reported flush, or a miss in a full set whose least recently used entry it is
+  - that your walk is called once for a miss or a fault, and never for a hit
+  - when a core runs out of tags, and when a backlog becomes a flush
+  - a switch's tag, generation and number of invalidations, the `deferred` list, that `local_work` reports single invalidations, and every count but `interrupts_received`
 
-tests/model.tests compares every result and count with a plain version, on small and large buffers. tests/rules.tests checks rules 1 to 5 of NOTES.md as a simulator would, on random runs with small and large buffers, and on every run of six steps in a small world. test/large.stet tries 16,384 cores, two million spaces, a buffer of a million entries, and runs of eight million steps against a plain buffer.
+tests/model.tests compares every result, count and call of the walk with a plain version, on small and large buffers. tests/rules.tests checks rules 1 to 5 of NOTES.md as a simulator would, on random runs with small and large buffers, and on every run of six steps in a small world. test/large.stet tries 16,384 cores, two million spaces, a buffer of a million entries, and runs of eight million steps against a plain buffer.
