@@ -8,8 +8,29 @@ pub const max_tag = 4095
 // A virtual page number.
 pub type Page = Int where 0 <= it < page_count
 
+// How many pages a mapping has. It starts at a multiple of that.
+pub table PageSize | pages: Size {
+  small            | 1
+  large            | 512
+  huge             | 262_144
+}
+
+// The number of the mapping of this size that has the page.
+pub inline fn PageSize.number_of(self, page: Page) -> Page {
+  claim result * @pages <= page < (result + 1) * @pages
+
+  match self {
+    :small => page
+    :large => page / PageSize.large.pages
+    :huge => page / PageSize.huge.pages
+  }
+}
+
 // What a page translates to. It's never looked into, so it can carry permission bits too.
 pub type Frame = u64
+
+// What a walk found. Every page of a mapping gives the same frame.
+pub data Mapping { frame: Frame, size: PageSize }
 
 // The simulator's own name for an address space, such as a process id or a page table's address.
 pub type Space = distinct u64
@@ -17,7 +38,22 @@ pub type Space = distinct u64
 // Marks the entries of one address space in one core's buffer. 0 is kept for empty entries.
 pub type Tag = Int where 1 <= it <= max_tag
 
-// Consecutive pages.
+// Consecutive pages, or the numbers of consecutive mappings.
 pub data Span { first: Page, count: Size } where first + count <= page_count
 
 pub fn Span.has(self, page: Int) -> Bool { @first <= page < @first + @count }
+
+// The numbers of the mappings of this size that share a page with a span of pages.
+pub inline fn Span.numbers(self, size: PageSize) -> Span {
+  claim every page: Page { result.has(size.number_of(page)) == @meets(size, page) }
+
+  first = size.number_of(@first)
+  if @count == 0 { return Span { first, count: 0 } }
+  Span { first, count: size.number_of(@first + @count - 1) + 1 - first }
+}
+
+// Whether it shares a page with the mapping of this size that has the given page.
+pub spec fn Span.meets(self, size: PageSize, page: Page) -> Bool {
+  start = size.number_of(page) * size.pages
+  max(@first, start) < min(@first + @count, start + size.pages)
+}
