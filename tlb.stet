@@ -13,9 +13,12 @@ import ./src/holders { Holders }
 import ./src/reports
 
 pub type Config = configs.Config
+pub type BufferShape = configs.BufferShape
 pub type Space = addresses.Space
 pub type Page = addresses.Page
+pub type PageSize = addresses.PageSize
 pub type Frame = addresses.Frame
+pub type Mapping = addresses.Mapping
 pub type Tag = addresses.Tag
 pub type Access = reports.Access
 pub type Work = reports.Work
@@ -41,7 +44,12 @@ pub type Machine {
     every core in 0..@cores.size { @interrupts_to(core) == (old self).interrupts_to(core) }
   }
 
-pub fn Machine.new(config: Config) -> Machine {
+// Each core gets three buffers. The Config shapes the one for small entries.
+pub fn Machine.new(
+  config: Config,
+  large: BufferShape = BufferShape { sets: 8, ways: 4 },
+  huge: BufferShape = BufferShape { sets: 1, ways: 4 },
+) -> Machine {
   claim result.config == config and every space: Space { result.pending_work(space) == :nothing }
   claim every core: Int { result.has_core(core) == (0 <= core < config.cores) }
   claim every core in 0..config.cores {
@@ -54,11 +62,15 @@ pub fn Machine.new(config: Config) -> Machine {
 
   claim every translation: Translation { not result.can_use(translation) }
 
-  Machine { config, cores: List.filled_by(config.cores, number => Core(number, config)) }
+  Machine {
+    config,
+    cores: List.filled_by(config.cores, number => Core(number, config, large, huge)),
+  }
 }
 
 // Has a core run an address space. If the space has no tag there and none is free, the core flushes
-// its buffer and starts a new generation of tags. An idle core first does the work that it put off.
+// its buffers and starts a new generation of tags. An idle core first does the work that it put
+// off.
 pub fn Machine.switch_to(edit self, core: Int, space: Space) -> ignorable Switch {
   require @has_core(core)
   claim @running(core) == space and @differs_only_at(core, old self)
@@ -122,7 +134,15 @@ pub inline fn Machine.access<E>(
     }
   }
 
-  @cores[core].access(page, walk)
+  access = @cores[core].access(page, (space, wanted) => {
+    walk(space, wanted).map(frame => Mapping { frame, size: :small })
+  })
+
+  match access {
+    :hit(mapping) => :hit(mapping.frame)
+    :miss(mapping) => :miss(mapping.frame)
+    :fault => :fault
+  }
 }
 
 // Adds pages to the space's batch, because their mappings are being removed or changed. Cores can
@@ -302,11 +322,18 @@ pub fn Machine.counts(self, core: Int) -> Counts {
 
 pub spec data Translation { core: Int, space: Space, page: Page, frame: Frame }
 
-// Whether the core would hit on it, now or after switching to the space, unless it's evicted or
+// Whether the core could hit on it, now or after switching to the space, unless it's evicted or
 // flushed first.
 pub spec fn Machine.can_use(self, translation: Translation) -> Bool {
+  @can_use_as(translation, :small)
+    or @can_use_as(translation, :large)
+    or @can_use_as(translation, :huge)
+}
+
+// The same, of an entry of this size. A smaller entry may answer in its place.
+pub spec fn Machine.can_use_as(self, translation: Translation, size: PageSize) -> Bool {
   Translation { core, space, page, frame } = translation
-  0 <= core < @cores.size and @cores[core].can_use(space, page, frame)
+  0 <= core < @cores.size and @cores[core].can_use(space, page, Mapping { frame, size })
 }
 
 // Whether the core has run the space since its last full flush.
@@ -356,7 +383,9 @@ spec fn Machine.is_busy(self, core: Int) -> Bool {
 
 spec fn Machine.has_no_more_than(self, other: Machine) -> Bool {
   every used: Translation {
-    if @can_use(used) { other.can_use(used) }
+    every size: PageSize {
+      if @can_use_as(used, size) { other.can_use_as(used, size) }
+    }
   }
 }
 

@@ -26,6 +26,11 @@ pub inline fn PageSize.number_of(self, page: Page) -> Page {
   }
 }
 
+// Whether one mapping of this size has both pages.
+pub spec fn PageSize.joins(self, page: Page, other: Page) -> Bool {
+  @number_of(page) == @number_of(other)
+}
+
 // What a page translates to. It's never looked into, so it can carry permission bits too.
 pub type Frame = u64
 

@@ -1,5 +1,5 @@
 // Invalidations that are waiting to be done, and the choice between doing them singly and flushing.
-import ./addresses { Space, Span }
+import ./addresses { Page, PageSize, Space, Span }
 import ./reports { Work }
 
 pub data Invalidation { space: Space, span: Span }
@@ -73,10 +73,15 @@ fn Batch.add_flush(edit self) {
   @work = :flush
 }
 
-// Whether doing this batch drops the page's entry.
+// Whether doing this batch drops the page's entries.
 pub spec fn Batch.covers(self, space: Space, page: Int) -> Bool {
   @work == :flush
     or any listed in @invalidations { listed.space == space and listed.span.has(page) }
+}
+
+// Whether it covers any page of the mapping of this size that has the given page.
+pub spec fn Batch.drops(self, space: Space, size: PageSize, page: Page) -> Bool {
+  any other: Page { size.joins(page, other) and @covers(space, other) }
 }
 
 pub spec fn Batch.listed_pages(self) -> Int { @invalidations.sum(listed => listed.span.count) }

@@ -1,7 +1,7 @@
-// One core's translation buffer. It's set-associative, and a full set replaces its least recently
-// used entry.
-import ./addresses { Frame, Page, Span, Tag, page_count }
-import ./keys { KeyRange, empty_key, idle_prefix, key_of, page_of, prefix_of, tag_of, with_page }
+// One of a core's translation buffers. It's set-associative, and a full set replaces its least
+// recently used entry. It knows nothing of sizes, so a page here is the number of a mapping.
+import ./addresses { Frame, Span, Tag }
+import ./keys { KeyRange, empty_key, page_of, tag_of }
 import ./slots { Slots, slot_count }
 import ./store { Store, max_entries }
 
@@ -11,11 +11,7 @@ data Shape { sets: Few, ways: Few } where sets * ways <= slot_count
 // A small buffer's entries are the slots themselves, one set after another.
 type Layout = small(Shape) | large(Store)
 
-pub type Buffer {
-  slots: Slots = Slots(),
-  pub readonly prefix: u64 = idle_prefix,  // What the running task's keys begin with.
-  layout: Layout,
-}
+pub type Buffer { slots: Slots = Slots(), layout: Layout }
   claim match @layout {
     :small(shape) => shape.has_each_in_its_set(@slots)
     :large(store) => store.is_valid(@slots)
@@ -40,10 +36,6 @@ pub spec fn Buffer.holds_same_as(self, other: Buffer) -> Bool {
   }
 }
 
-pub spec fn Buffer.has_selected(self, tag: Tag?) -> Bool {
-  if tag is some(number) { @prefix == (number - 1) * page_count } else { @prefix == idle_prefix }
-}
-
 // So a search of a key's set can't miss it.
 spec fn Shape.has_each_in_its_set(self, slots: Slots) -> Bool {
   every slot, key in slots.keys {
@@ -53,29 +45,10 @@ spec fn Shape.has_each_in_its_set(self, slots: Slots) -> Bool {
 
 pub fn Buffer.new(sets: Size, ways: Size) -> Buffer {
   require sets.is_power_of_two(), ways >= 1, sets * ways <= max_entries
-  claim result.has_selected(none) and every key: u64 { result.lacks(key) }
+  claim every key: u64 { result.lacks(key) }
 
   fits = sets * ways <= slot_count
   Buffer { layout: if fits { :small(Shape { sets, ways }) } else { :large(Store(sets, ways)) } }
-}
-
-// Sets the tag that key_for uses. With none, its keys match nothing, so a hit needn't test for
-// that.
-pub fn Buffer.select(edit self, tag: Tag?) {
-  claim @has_selected(tag) and @holds_same_as(old self)
-
-  @prefix = tag.map(prefix_of) else idle_prefix
-}
-
-pub fn Buffer.key_for(self, page: Page) -> u64 {
-  // An access makes the same key as an invalidation does, so no other tag or page has it.
-  claim every tag: Tag {
-    if @has_selected(tag) { result == key_of(tag, page) }
-  }
-
-  claim if @has_selected(none) { result == idle_prefix }
-
-  with_page(@prefix, page)
 }
 
 // How many times a translation has been found or inserted.
@@ -89,7 +62,7 @@ pub inline fn Buffer.try_guess(edit self, key: u64) -> Frame? {
     self == old self
   }
 
-  claim @holds_same_as(old self) and @prefix == old @prefix
+  claim @holds_same_as(old self)
   claim never allocates
 
   if @slots.try_guess(key) is some(frame) { return frame }
@@ -105,7 +78,7 @@ pub inline fn Buffer.look_up(edit self, key: u64) -> Frame? {
     @lacks(key) and self == old self
   }
 
-  claim @holds_same_as(old self) and @prefix == old @prefix
+  claim @holds_same_as(old self)
   claim never allocates
 
   match edit @layout {
@@ -118,10 +91,13 @@ pub inline fn Buffer.look_up(edit self, key: u64) -> Frame? {
   }
 }
 
+// The same, for a caller that hasn't tried the guess.
+pub inline fn Buffer.find(edit self, key: u64) -> Frame? { @try_guess(key) else @look_up(key) }
+
 // Stores a translation that look_up didn't find.
 pub inline fn Buffer.insert(edit self, key: u64, frame: Frame) {
   proved require key != empty_key, @lacks(key)
-  claim @holds(key, frame) and @prefix == old @prefix
+  claim @holds(key, frame)
 
   // It may evict an entry, but it adds only this one.
   claim every other: u64 {
@@ -152,8 +128,6 @@ pub simd fn Buffer.invalidate(edit self, tag: Tag, span: Span) {
     }
   }
 
-  claim @prefix == old @prefix
-
   range = KeyRange(tag, span)
   match edit @layout {
     :small(_) => @slots.clear_range(range)
@@ -164,7 +138,6 @@ pub simd fn Buffer.invalidate(edit self, tag: Tag, span: Span) {
 // Drops the entries of every tag.
 pub fn Buffer.flush(edit self) {
   claim every key: u64 { @lacks(key) }
-  claim @prefix == old @prefix
 
   @slots.clear_all()
   if edit @layout is :large(store) { store.clear() }

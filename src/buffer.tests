@@ -52,11 +52,3 @@ test "a span that crosses a round number drops the pages on both sides" {
     expect (buffer.look_up(key_of(1, page)) is none) == span.has(page)
   }
 }
-
-test "with no tag selected, no page hits" {
-  var buffer = Buffer(1, each(4, 100))
-  page = each(0, page_count - 1)
-  if each(false, true) { buffer.insert(key_of(each(1, max_tag), page), 7) }
-  buffer.select(none)
-  expect buffer.try_guess(buffer.key_for(page)) is none
-}

@@ -1,18 +1,17 @@
-// One core: its buffer, and which address space has each of its tags.
+// One core: its buffers, and which address space has each of its tags.
 //
 // A core hands its tags out in order, and takes them back only by a full flush, which starts a new
 // generation. So a tag has one owner between flushes, and recycling never involves another core.
-import ./addresses { Frame, Page, Space, Tag }
+import ./addresses { Mapping, Page, Space, Tag }
 import ./batch { Batch }
-import ./buffer { Buffer }
-import ./config { Config }
+import ./buffers { Buffers }
+import ./config { BufferShape, Config }
 import ./holders { Holders }
-import ./keys { idle_prefix, key_of, page_of, tag_of }
-import ./reports { Access, Counts, Switch, Work }
+import ./reports { Counts, SizedAccess, Switch, Work }
 import ./tags { Tags }
 
 pub type Core {
-  buffer: Buffer,
+  buffers: Buffers,
   pub readonly running: Space? = none,  // None while the core is idle.
   pub readonly number: Size,
   last_tag: Tag,
@@ -21,31 +20,31 @@ pub type Core {
   tally: Counts = Counts {},  // All but the hits.
 }
 
-pub fn Core.new(number: Size, config: Config) -> Core {
+pub fn Core.new(number: Size, config: Config, large: BufferShape, huge: BufferShape) -> Core {
   claim result.is_valid() and result.number == number and result.running is none
   claim every space: Space { not result.has_run(space) }
   claim result.interrupts_received() == 0
 
   Core {
-    buffer: Buffer(config.sets, config.ways),
+    buffers: Buffers(BufferShape { sets: config.sets, ways: config.ways }, large, huge),
     number,
     last_tag: config.tags,
     backlog: Batch(config.max_invalidations),
   }
 }
 
-// Each use of the buffer is a hit or a miss, so a hit needs no count of its own.
+// Each use of a buffer is a hit or a miss, so a hit needs no count of its own.
 pub fn Core.counts(self) -> Counts {
   claim result.interrupts_received == @interrupts_received()
 
-  Counts { ..@tally, hits: @buffer.use_count() - @tally.misses }
+  Counts { ..@tally, hits: @buffers.use_count() - @tally.misses }
 }
 
 pub inline fn Core.access<E>(
   edit self,
   page: Page,
-  walk: fn(Space, Page) -> Frame? fails E,
-) -> Access fails E {
+  walk: fn(Space, Page) -> Mapping? fails E,
+) -> SizedAccess fails E {
   proved require @is_valid()
   claim @is_valid() and @has_accessed(old self)
   claim if succeeds {
@@ -54,37 +53,35 @@ pub inline fn Core.access<E>(
     identical(self, old self)
   }
 
-  key = @buffer.key_for(page)
-  if @buffer.try_guess(key) is some(frame) { return :hit(frame) }
-  @search_or_walk(key, walk)
+  if @buffers.try_guess(page) is some(frame) { return :hit(Mapping { frame, size: :small }) }
+  @search_or_walk(page, walk)
 }
 
 // A simd function isn't inlined. With one call for all but the usual hit, the simulator's loop
 // keeps its values in registers.
 simd fn Core.search_or_walk<E>(
   edit self,
-  key: u64,
-  walk: fn(Space, Page) -> Frame? fails E,
-) -> Access fails E {
+  page: Page,
+  walk: fn(Space, Page) -> Mapping? fails E,
+) -> SizedAccess fails E {
   proved require @is_valid()
-  proved require if @running is some(space) { @tags.tag_for(space) == tag_of(key) }
   claim @is_valid() and @has_accessed(old self)
   claim if succeeds {
-    @running is some(space) and @has_answered(old self, space, page_of(key), result)
+    @running is some(space) and @has_answered(old self, space, page, result)
   } else {
     identical(self, old self)
   }
 
   space = @running else panic("an idle core can't access memory")
-  if @buffer.look_up(key) is some(frame) { return :hit(frame) }
-  frame = walk(space, page_of(key)) else {
+  if @buffers.look_up(page) is some(mapping) { return :hit(mapping) }
+  mapping = walk(space, page) else {
     @tally.faults += 1
     return :fault
   }
 
-  @buffer.insert(key, frame)
+  @buffers.insert(page, mapping)
   @tally.misses += 1
-  :miss(frame)
+  :miss(mapping)
 }
 
 pub fn Core.switch_to(edit self, space: Space, edit holders: Holders) -> Switch {
@@ -115,7 +112,7 @@ pub fn Core.go_idle(edit self) {
   claim @is_valid() and @running is none and @has_no_more_than(old self)
 
   @running = none
-  @buffer.select(none)
+  @buffers.select(none)
 }
 
 // An idle core can't use its entries, so the work can wait for the switch that wakes it.
@@ -152,14 +149,14 @@ pub inline fn Core.apply(edit self, batch: Batch, edit holders: Holders) {
       for at, listed in batch.invalidations {
         invariant every done in batch.invalidations[..at] {
           every page: Page {
-            every frame: Frame {
-              if done.span.has(page) { not @holds(done.space, page, frame) }
+            every mapping: Mapping {
+              if done.span.meets(mapping.size, page) { not @holds(done.space, page, mapping) }
             }
           }
         }
 
         tag = @tags.get(listed.space) else panic("only a space's holders are given its work")
-        @buffer.invalidate(tag, listed.span)
+        @buffers.invalidate(tag, listed.span)
       }
 
       @tally.invalidations += pages
@@ -188,7 +185,7 @@ fn Core.run(edit self, space: Space, edit holders: Holders) -> Tag {
   }
 
   @running = space
-  @buffer.select(tag)
+  @buffers.select(tag)
   tag
 }
 
@@ -198,10 +195,10 @@ fn Core.flush(edit self, edit holders: Holders) {
     and @is_listed_in(holders)
     and holders.differs_only_at(@number, old holders)
   claim every space: Space { not @has_run(space) }
-  claim @buffer.prefix == old @buffer.prefix
+  claim @buffers.prefix == old @buffers.prefix
     and @interrupts_received() == (old self).interrupts_received()
 
-  @buffer.flush()
+  @buffers.flush()
   @tags.clear(@number, edit holders)
   @tally.flushes += 1
 }
@@ -211,13 +208,13 @@ fn Core.flush(edit self, edit holders: Holders) {
 // Whether it has run the space since its last full flush.
 pub spec fn Core.has_run(self, space: Space) -> Bool { @tags.tag_for(space) is not none }
 
-// Whether an access would hit, now or once the core has woken and switched to the space.
-pub spec fn Core.can_use(self, space: Space, page: Page, frame: Frame) -> Bool {
-  @holds(space, page, frame) and not @backlog.covers(space, page)
+// Whether an access could hit on it, now or once the core has woken and switched to the space.
+pub spec fn Core.can_use(self, space: Space, page: Page, mapping: Mapping) -> Bool {
+  @holds(space, page, mapping) and not @backlog.drops(space, mapping.size, page)
 }
 
-spec fn Core.holds(self, space: Space, page: Page, frame: Frame) -> Bool {
-  @tags.tag_for(space) is some(tag) and @buffer.holds(key_of(tag, page), frame)
+spec fn Core.holds(self, space: Space, page: Page, mapping: Mapping) -> Bool {
+  @tags.tag_for(space) is some(tag) and @buffers.holds(tag, page, mapping)
 }
 
 pub spec fn Core.interrupts_received(self) -> Int { @tally.interrupts_received }
@@ -226,18 +223,16 @@ pub spec fn Core.interrupts_received(self) -> Int { @tally.interrupts_received }
 pub spec fn Core.is_valid(self) -> Bool {
   @has_clean_free_tags()
     and if @running is some(space) {
-      @has_run(space) and @buffer.has_selected(@tags.tag_for(space)) and @backlog.work == :nothing
+      @has_run(space) and @buffers.selected() == @tags.tag_for(space) and @backlog.work == :nothing
     } else {
-      @buffer.has_selected(none)
+      @buffers.selected() is none
     }
 }
 
 // No entry has a tag that's free, so a tag's next owner starts with nothing.
 spec fn Core.has_clean_free_tags(self) -> Bool {
-  every key: u64 {
-    every frame: Frame {
-      if @buffer.holds(key, frame) { tag_of(key) <= @tags.count }
-    }
+  every tag: Tag {
+    every page: Page { tag <= @tags.count or @buffers.lacks(tag, page) }
   }
 }
 
@@ -249,8 +244,8 @@ pub spec fn Core.is_listed_in(self, holders: Holders) -> Bool {
 pub spec fn Core.has_no_more_than(self, other: Core) -> Bool {
   every space: Space {
     every page: Page {
-      every frame: Frame {
-        if @can_use(space, page, frame) { other.can_use(space, page, frame) }
+      every mapping: Mapping {
+        if @can_use(space, page, mapping) { other.can_use(space, page, mapping) }
       }
     }
   }
@@ -260,8 +255,8 @@ pub spec fn Core.has_no_more_than(self, other: Core) -> Bool {
 pub spec fn Core.is_clear_of(self, batch: Batch) -> Bool {
   every space: Space {
     every page: Page {
-      every frame: Frame {
-        if @can_use(space, page, frame) { not batch.covers(space, page) }
+      every mapping: Mapping {
+        if @can_use(space, page, mapping) { not batch.drops(space, mapping.size, page) }
       }
     }
   }
@@ -275,29 +270,39 @@ pub spec fn Core.has_run_as(self, other: Core, was_flushed: Bool) -> Bool {
 }
 
 // Whether it's what the other core could become by an access with this result.
-pub spec fn Core.has_answered(self, other: Core, space: Space, page: Page, access: Access) -> Bool {
-  was_absent = every frame: Frame { not other.can_use(space, page, frame) }
+pub spec fn Core.has_answered(
+  self,
+  other: Core,
+  space: Space,
+  page: Page,
+  access: SizedAccess,
+) -> Bool {
+  was_absent = every mapping: Mapping { not other.can_use(space, page, mapping) }
   is_right = match access {
-    :hit(frame) => other.can_use(space, page, frame)
-    :miss(frame) => was_absent and @can_use(space, page, frame)
+    :hit(mapping) => other.can_use(space, page, mapping) and every rival: Mapping {
+      if other.can_use(space, page, rival) { rival.size.pages >= mapping.size.pages }
+    }
+    :miss(mapping) => was_absent and @can_use(space, page, mapping)
     :fault => was_absent
   }
 
   is_right and every used_space: Space {
     every used_page: Page {
-      every frame: Frame {
-        if @can_use(used_space, used_page, frame) {
-          other.can_use(used_space, used_page, frame)
-            or (used_space == space and used_page == page and access == :miss(frame))
+      every mapping: Mapping {
+        if @can_use(used_space, used_page, mapping) {
+          other.can_use(used_space, used_page, mapping)
+            or (used_space == space
+              and mapping.size.joins(page, used_page)
+              and access == :miss(mapping))
         }
       }
     }
   }
 }
 
-// An access changes nothing but the buffer and its own counts.
+// An access changes nothing but the buffers and its own counts.
 spec fn Core.has_accessed(self, other: Core) -> Bool {
-  identical(self, Core { ..other, buffer: @buffer, tally: @tally })
+  identical(self, Core { ..other, buffers: @buffers, tally: @tally })
     and @interrupts_received() == other.interrupts_received()
 }
 

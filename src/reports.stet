@@ -1,5 +1,5 @@
 // What a machine tells its simulator.
-import ./addresses { Frame, Space, Tag }
+import ./addresses { Frame, Mapping, Space, Tag }
 
 // How an access ended. A miss and a fault both walked the page table, and a fault found nothing.
 pub type Access = hit(Frame) | miss(Frame) | fault
@@ -11,7 +11,17 @@ pub fn Access.frame(self) -> Frame? {
   }
 }
 
-// What a core does to its buffer: nothing, this many single invalidations, or a full flush.
+// The same, with the size of the mapping as well as its frame.
+pub type SizedAccess = hit(Mapping) | miss(Mapping) | fault
+
+pub fn SizedAccess.mapping(self) -> Mapping? {
+  match self {
+    :hit(mapping) | :miss(mapping) => mapping
+    :fault => none
+  }
+}
+
+// What a core does to its buffers: nothing, this many single invalidations, or a full flush.
 pub type Work = nothing | invalidate(Size) | flush
 
 // The tag that a switch gave its address space, and what the core had to do first.
@@ -22,7 +32,7 @@ pub data Interrupt { from: Int, to: Int, space: Space, work: Work }
 
 // What it took to complete a space's unmappings.
 pub data Shootdown {
-  local_work: Work = :nothing,       // What the completing core did to its own buffer.
+  local_work: Work = :nothing,       // What the completing core did to its own buffers.
   interrupts: List<Interrupt> = [],  // Every one that was sent, in the order of the cores.
   deferred: List<Int> = [],          // The idle cores, which will do the work when they wake.
 }
