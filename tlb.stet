@@ -21,6 +21,7 @@ pub type Frame = addresses.Frame
 pub type Mapping = addresses.Mapping
 pub type Tag = addresses.Tag
 pub type Access = reports.Access
+pub type SizedAccess = reports.SizedAccess
 pub type Work = reports.Work
 pub type Switch = reports.Switch
 pub type Interrupt = reports.Interrupt
@@ -96,8 +97,65 @@ pub fn Machine.go_idle(edit self, core: Int) {
 
 // Translates a page of the space that a core is running. The core mustn't be idle.
 //
-// Unless the buffer has the page, this calls walk, which looks in the simulator's page table and
+// Unless a buffer has the page, this calls walk, which looks in the simulator's page table and
 // returns none if the page isn't mapped. If walk fails, so does the access, and nothing changes.
+pub inline fn Machine.access_sized<E>(
+  edit self,
+  core: Int,
+  page: Page,
+  walk: fn(Space, Page) -> Mapping? fails E,
+) -> SizedAccess fails E {
+  require @has_core(core)
+  claim @running(core) == (old self).running(core) and @differs_only_at(core, old self)
+  claim every space: Space { @has_run(core, space) == (old self).has_run(core, space) }
+
+  // It hits exactly when the core can use a translation of this page of the running space, and then
+  // the smallest answers.
+  claim if succeeds {
+    @running(core) is some(space) and match result {
+      :hit(Mapping { frame, size }) => {
+        (old self).can_use_as(Translation { core, space, page, frame }, size)
+          and every rival: Mapping {
+            if (old self).can_use_as(
+              Translation { core, space, page, frame: rival.frame },
+              rival.size,
+            ) {
+              rival.size.pages >= size.pages
+            }
+          }
+      }
+      :miss(_) | :fault => every frame: Frame {
+        not (old self).can_use(Translation { core, space, page, frame })
+      }
+    }
+  } else {
+    identical(self, old self)
+  }
+
+  // A miss loads its own mapping, for that mapping's pages alone, and nothing else is ever loaded.
+  claim if succeeds and result is :miss(Mapping { frame, size }) and @running(core) is some(space) {
+    every other: Page {
+      if size.joins(page, other) {
+        @can_use_as(Translation { core, space, page: other, frame }, size)
+      }
+    }
+  }
+
+  claim every loaded: Translation {
+    every size: PageSize {
+      if succeeds and @can_use_as(loaded, size) and not (old self).can_use_as(loaded, size) {
+        loaded.core == core
+          and @running(core) == loaded.space
+          and size.joins(page, loaded.page)
+          and result == :miss(Mapping { frame: loaded.frame, size })
+      }
+    }
+  }
+
+  @cores[core].access(page, walk)
+}
+
+// The same, for a walk that finds only small mappings. It still hits on an entry of any size.
 pub inline fn Machine.access<E>(
   edit self,
   core: Int,
@@ -134,7 +192,7 @@ pub inline fn Machine.access<E>(
     }
   }
 
-  access = @cores[core].access(page, (space, wanted) => {
+  access = @access_sized(core, page, (space, wanted) => {
     walk(space, wanted).map(frame => Mapping { frame, size: :small })
   })
 
