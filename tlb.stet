@@ -27,6 +27,7 @@ pub type Switch = reports.Switch
 pub type Interrupt = reports.Interrupt
 pub type Shootdown = reports.Shootdown
 pub type Counts = reports.Counts
+pub type SizeCounts = reports.SizeCounts
 
 // The number of pages in an address space.
 pub const page_count = addresses.page_count
@@ -374,6 +375,12 @@ pub fn Machine.counts(self, core: Int) -> Counts {
   claim result.interrupts_received == @interrupts_to(core)
 
   @cores[core].counts()
+}
+
+pub fn Machine.counts_for(self, core: Int, size: PageSize) -> SizeCounts {
+  require @has_core(core)
+
+  @cores[core].counts_for(size)
 }
 
 // The claims above are written in terms of these definitions, which are never compiled.

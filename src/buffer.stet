@@ -2,6 +2,7 @@
 // recently used entry. It knows nothing of sizes, so a page here is the number of a mapping.
 import ./addresses { Frame, Span, Tag }
 import ./keys { KeyRange, empty_key, page_of, tag_of }
+import ./reports { SizeCounts }
 import ./slots { Slots, slot_count }
 import ./store { Store, max_entries }
 
@@ -11,7 +12,7 @@ data Shape { sets: Few, ways: Few } where sets * ways <= slot_count
 // A small buffer's entries are the slots themselves, one set after another.
 type Layout = small(Shape) | large(Store)
 
-pub type Buffer { slots: Slots = Slots(), layout: Layout }
+pub type Buffer { slots: Slots = Slots(), inserted: Int = 0, layout: Layout }
   claim match @layout {
     :small(shape) => shape.has_each_in_its_set(@slots)
     :large(store) => store.is_valid(@slots)
@@ -51,8 +52,10 @@ pub fn Buffer.new(sets: Size, ways: Size) -> Buffer {
   Buffer { layout: if fits { :small(Shape { sets, ways }) } else { :large(Store(sets, ways)) } }
 }
 
-// How many times a translation has been found or inserted.
-pub fn Buffer.use_count(self) -> Int { @slots.now() }
+// Each use is a hit or a miss, so a hit needs no count of its own.
+pub fn Buffer.counts(self) -> SizeCounts {
+  SizeCounts { hits: @slots.now() - @inserted, misses: @inserted }
+}
 
 // A quicker look_up, which may return none for a key that's here.
 pub inline fn Buffer.try_guess(edit self, key: u64) -> Frame? {
@@ -110,6 +113,7 @@ pub inline fn Buffer.insert(edit self, key: u64, frame: Frame) {
 
   claim never allocates
 
+  @inserted += 1
   match edit @layout {
     :small(shape) => {
       if @slots.is_out_of_ticks() { @slots.rewind() }

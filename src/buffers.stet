@@ -4,6 +4,7 @@ import ./addresses { Frame, Mapping, Page, PageSize, Span, Tag, max_tag, page_co
 import ./buffer { Buffer }
 import ./config { BufferShape }
 import ./keys { idle_prefix, key_of, prefix_of, tag_of, with_page }
+import ./reports { SizeCounts }
 
 pub type Buffers {
   small: Buffer,
@@ -79,9 +80,12 @@ pub fn Buffers.select(edit self, tag: Tag?) {
   @prefix = tag.map(prefix_of) else idle_prefix
 }
 
-// How many times a translation has been found or inserted.
-pub fn Buffers.use_count(self) -> Int {
-  @small.use_count() + @large.use_count() + @huge.use_count()
+pub fn Buffers.counts(self, size: PageSize) -> SizeCounts {
+  match size {
+    :small => @small.counts()
+    :large => @large.counts()
+    :huge => @huge.counts()
+  }
 }
 
 // A quicker look_up, which finds only small entries, and may return none for one that's here.

@@ -2,12 +2,12 @@
 //
 // A core hands its tags out in order, and takes them back only by a full flush, which starts a new
 // generation. So a tag has one owner between flushes, and recycling never involves another core.
-import ./addresses { Mapping, Page, Space, Tag }
+import ./addresses { Mapping, Page, PageSize, Space, Tag }
 import ./batch { Batch }
 import ./buffers { Buffers }
 import ./config { BufferShape, Config }
 import ./holders { Holders }
-import ./reports { Counts, SizedAccess, Switch, Work }
+import ./reports { Counts, SizeCounts, SizedAccess, Switch, Work }
 import ./tags { Tags }
 
 pub type Core {
@@ -17,7 +17,7 @@ pub type Core {
   last_tag: Tag,
   tags: Tags = Tags(),        // Every space that has run here since the last full flush.
   backlog: Batch,             // The work that has been put off since the core went idle.
-  tally: Counts = Counts {},  // All but the hits.
+  tally: Counts = Counts {},  // All but the hits and misses.
 }
 
 pub fn Core.new(number: Size, config: Config, large: BufferShape, huge: BufferShape) -> Core {
@@ -33,12 +33,15 @@ pub fn Core.new(number: Size, config: Config, large: BufferShape, huge: BufferSh
   }
 }
 
-// Each use of a buffer is a hit or a miss, so a hit needs no count of its own.
 pub fn Core.counts(self) -> Counts {
   claim result.interrupts_received == @interrupts_received()
 
-  Counts { ..@tally, hits: @buffers.use_count() - @tally.misses }
+  hits = PageSize.all.sum(size => @counts_for(size).hits)
+  misses = PageSize.all.sum(size => @counts_for(size).misses)
+  Counts { ..@tally, hits, misses }
 }
+
+pub fn Core.counts_for(self, size: PageSize) -> SizeCounts { @buffers.counts(size) }
 
 pub inline fn Core.access<E>(
   edit self,
@@ -80,7 +83,6 @@ simd fn Core.search_or_walk<E>(
   }
 
   @buffers.insert(page, mapping)
-  @tally.misses += 1
   :miss(mapping)
 }
 

@@ -47,3 +47,6 @@ pub data Counts {
   interrupts_received: Int = 0,
   deferrals: Int = 0,
 }
+
+// One core's hits and misses on mappings of one size. Its Counts include them.
+pub data SizeCounts { hits: Int = 0, misses: Int = 0 }

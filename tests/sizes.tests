@@ -1,7 +1,7 @@
 // Large and huge pages, as a simulator with a page table sees them.
 import tlb {
   BufferShape, Config, Counts, Frame, Interrupt, Machine, Mapping, Page, PageSize, Shootdown,
-  SizedAccess, Space, Work,
+  SizeCounts, SizedAccess, Space, Work,
 }
 
 const a = Space(1)
@@ -51,6 +51,9 @@ test "each size answers for its own pages" {
   expect host.read(0, 5) == :hit(small(60))
   expect host.walked == [700, 511, 1024, 300_000, 5]
   expect host.machine.counts(0) == Counts { hits: 4, misses: 3, faults: 2 }
+  expect host.machine.counts_for(0, :small) == SizeCounts { hits: 1, misses: 1 }
+  expect host.machine.counts_for(0, :large) == SizeCounts { hits: 2, misses: 1 }
+  expect host.machine.counts_for(0, :huge) == SizeCounts { hits: 1, misses: 1 }
 }
 
 test "each buffer replaces its own entries, in the set of the mapping's number" {
@@ -122,4 +125,19 @@ test "a plain access hits on a larger entry too" {
   var host = Host(Machine(Config { cores: 1 }), [(0, mapping)])
   host.load(0, [9])
   expect host.machine.access(0, 10, (_, _) => 60) == :hit(70)
+  expect host.machine.counts_for(0, mapping.size) == SizeCounts { hits: 1, misses: 1 }
+}
+
+test "512 large entries cover a 1 GiB heap" {
+  var machine = Machine(Config { cores: 1 }, large: BufferShape { sets: 128, ways: 4 })
+  machine.switch_to(0, a)
+  for _ in 0..2 {
+    for page in 0..262_144 {
+      access = machine.access_sized(0, page, (_, wanted) => large(Frame(wanted / 512)))
+      expect access.mapping() == large(Frame(page / 512))
+    }
+  }
+
+  expect machine.counts(0) == Counts { hits: 523_776, misses: 512 }
+  expect machine.counts_for(0, :large) == SizeCounts { hits: 523_776, misses: 512 }
 }
