@@ -5,7 +5,7 @@
 
 pub module
 
-import ./src/addresses { Span }
+import ./src/addresses { Run }
 import ./src/batch { Batch }
 import ./src/config as configs
 import ./src/core { Core }
@@ -204,14 +204,24 @@ pub inline fn Machine.access<E>(
   }
 }
 
-// Adds pages to the space's batch, because their mappings are being removed or changed. Cores can
-// go on using the old translations until the batch is completed.
-pub fn Machine.unmap(edit self, space: Space, first: Page, count: Size = 1) {
-  require first + count <= page_count
-  claim identical(@cores, old @cores) and @has_every_unmapping_of(old self)
-  claim every page in first..first + count { @is_unmapping(space, page) }
+// Adds count mappings of this size to the space's batch, because they're being removed or changed.
+// Cores can go on using the old translations until the batch is completed, which drops every entry
+// of any size that shares a page with them.
+pub fn Machine.unmap(
+  edit self,
+  space: Space,
+  first: Page,
+  count: Size = 1,
+  size: PageSize = :small,
+) {
+  spec end = first + count * size.pages
 
-  // A batch counts the pages that it's given, and becomes a flush exactly when they pass the limit.
+  require first % size.pages == 0, first + count * size.pages <= page_count
+  claim identical(@cores, old @cores) and @has_every_unmapping_of(old self)
+  claim every page in first..end { @is_unmapping(space, page) }
+
+  // A batch counts the mappings that it's given, and becomes a flush exactly when they pass the
+  // limit.
   claim has_grown_by(count, (old self).pending_work(space), @pending_work(space), @config)
   claim every other: Space {
     other == space or @pending_work(other) == (old self).pending_work(other)
@@ -221,12 +231,13 @@ pub fn Machine.unmap(edit self, space: Space, first: Page, count: Size = 1) {
   claim every other: Space {
     every page: Int {
       if @is_unmapping(other, page) and not (old self).is_unmapping(other, page) {
-        other == space and (first <= page < first + count or @pending_work(space) == :flush)
+        other == space and (first <= page < end or @pending_work(space) == :flush)
       }
     }
   }
 
-  @batches.get_or_insert(space, Batch(@config.max_invalidations)).add(space, Span { first, count })
+  @batches.get_or_insert(space, Batch(@config.max_invalidations))
+    .add(space, Run { first, count, size })
 }
 
 // Unmaps every page, as when a process exits. Once that's completed, its Space can be reused.
@@ -245,7 +256,20 @@ pub fn Machine.unmap_all(edit self, space: Space) {
 pub simd fn Machine.complete(edit self, core: Int, space: Space) -> ignorable Shootdown {
   require @has_core(core)
 
-  // No core can use an unmapped page, even if it's idle. Other spaces' batches stay open.
+  // No core can use an entry that has an unmapped page, for any of its pages, even if it's idle.
+  claim every used: Translation {
+    every size: PageSize {
+      if @can_use_as(used, size) {
+        (old self).can_use_as(used, size) and every page: Page {
+          not (used.space == space
+            and size.joins(used.page, page)
+            and (old self).is_unmapping(space, page))
+        }
+      }
+    }
+  }
+
+  // So no core can use an unmapped page. Other spaces' batches stay open.
   claim every used: Translation {
     if @can_use(used) {
       (old self).can_use(used)
@@ -431,9 +455,9 @@ pub spec fn has_flush(shootdown: Shootdown, from: Int, core: Int) -> Bool {
 }
 
 spec fn has_grown_by(count: Int, before: Work, after: Work, config: Config) -> Bool {
-  total = count + if before is :invalidate(pages) { pages } else { 0 }
+  total = count + if before is :invalidate(earlier) { earlier } else { 0 }
   if before == :flush or total > config.max_invalidations { return after == :flush }
-  if total == 0 { after == :nothing } else { after is :invalidate(pages) and pages == total }
+  if total == 0 { after == :nothing } else { after is :invalidate(listed) and listed == total }
 }
 
 spec fn is_in_order(interrupts: [Interrupt]) -> Bool {

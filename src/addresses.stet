@@ -62,3 +62,10 @@ pub spec fn Span.meets(self, size: PageSize, page: Page) -> Bool {
   start = size.number_of(page) * size.pages
   max(@first, start) < min(@first + @count, start + size.pages)
 }
+
+// Consecutive mappings of one size.
+pub data Run { first: Page, count: Size, size: PageSize }
+  where first % size.pages == 0 and first + count * size.pages <= page_count
+
+// Its pages.
+pub inline fn Run.span(self) -> Span { Span { first: @first, count: @count * @size.pages } }

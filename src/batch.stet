@@ -1,18 +1,18 @@
 // Invalidations that are waiting to be done, and the choice between doing them singly and flushing.
-import ./addresses { Page, PageSize, Space, Span }
+import ./addresses { Page, PageSize, Run, Space }
 import ./reports { Work }
 
-pub data Invalidation { space: Space, span: Span }
+pub data Invalidation { space: Space, run: Run }
 
 pub type Batch {
-  pub readonly limit: Size,  // The most pages that are worth invalidating singly.
+  pub readonly limit: Size,  // The most mappings that are worth invalidating singly.
   pub readonly invalidations: List<Invalidation> = [],
   pub readonly work: Work = :nothing,
 }
   // The work that's reported is the work that's listed.
   claim match @work {
     :nothing | :flush => @invalidations.is_empty()
-    :invalidate(pages) => 1 <= pages <= @limit and pages == @listed_pages()
+    :invalidate(count) => 1 <= count <= @limit and count == @listed_count()
   }
 
 pub fn Batch.new(limit: Size) -> Batch {
@@ -21,10 +21,10 @@ pub fn Batch.new(limit: Size) -> Batch {
   Batch { limit }
 }
 
-pub fn Batch.add(edit self, space: Space, span: Span) {
+pub fn Batch.add(edit self, space: Space, run: Run) {
   // No page is ever left out, whether it's added now or was added before.
   claim every page: Int {
-    if span.has(page) { @covers(space, page) }
+    if run.span().has(page) { @covers(space, page) }
   }
 
   claim every other: Space {
@@ -34,22 +34,21 @@ pub fn Batch.add(edit self, space: Space, span: Span) {
   }
 
   // A flush is chosen exactly when the limit has been passed.
-  claim (@work == :flush)
-    == (old @work == :flush or (old self).listed_pages() + span.count > @limit)
+  claim (@work == :flush) == (old @work == :flush or (old self).listed_count() + run.count > @limit)
   claim @limit == old @limit
 
-  if span.count == 0 { return }
-  pages = match @work {
-    :nothing => span.count
-    :invalidate(earlier) => earlier + span.count
+  if run.count == 0 { return }
+  count = match @work {
+    :nothing => run.count
+    :invalidate(earlier) => earlier + run.count
     :flush => return
   }
 
-  if pages > @limit {
+  if count > @limit {
     @add_flush()
   } else {
-    @invalidations.push(Invalidation { space, span })
-    @work = :invalidate(pages)
+    @invalidations.push(Invalidation { space, run })
+    @work = :invalidate(count)
   }
 }
 
@@ -65,7 +64,7 @@ pub fn Batch.add_all(edit self, other: Batch) {
     return
   }
 
-  for listed in other.invalidations { @add(listed.space, listed.span) }
+  for listed in other.invalidations { @add(listed.space, listed.run) }
 }
 
 fn Batch.add_flush(edit self) {
@@ -76,7 +75,7 @@ fn Batch.add_flush(edit self) {
 // Whether doing this batch drops the page's entries.
 pub spec fn Batch.covers(self, space: Space, page: Int) -> Bool {
   @work == :flush
-    or any listed in @invalidations { listed.space == space and listed.span.has(page) }
+    or any listed in @invalidations { listed.space == space and listed.run.span().has(page) }
 }
 
 // Whether it covers any page of the mapping of this size that has the given page.
@@ -84,4 +83,4 @@ pub spec fn Batch.drops(self, space: Space, size: PageSize, page: Page) -> Bool 
   any other: Page { size.joins(page, other) and @covers(space, other) }
 }
 
-pub spec fn Batch.listed_pages(self) -> Int { @invalidations.sum(listed => listed.span.count) }
+pub spec fn Batch.listed_count(self) -> Int { @invalidations.sum(listed => listed.run.count) }

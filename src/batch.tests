@@ -1,6 +1,7 @@
 fn work_for(limit: Size, counts: [Size]) -> Work {
   var batch = Batch(limit)
-  for count in counts { batch.add(Space(1), Span { first: 0, count }) }
+  size = each(PageSize.all)
+  for count in counts { batch.add(Space(1), Run { first: 0, count, size }) }
   batch.work
 }
 

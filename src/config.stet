@@ -7,7 +7,7 @@ pub data Config {
   sets: Size = 16,               // In each core's small buffer. A page's low bits choose its set.
   ways: Size = 4,                // The entries in each set.
   tags: Size = 8,                // How many address spaces a core's buffers can hold at once.
-  max_invalidations: Size = 32,  // A batch of more pages than this becomes a full flush.
+  max_invalidations: Size = 32,  // A batch of more mappings than this becomes a full flush.
 }
   where cores >= 1
     and sets.is_power_of_two()

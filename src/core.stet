@@ -147,21 +147,21 @@ pub inline fn Core.apply(edit self, batch: Batch, edit holders: Holders) {
 
   match batch.work {
     :nothing => {}
-    :invalidate(pages) => {
+    :invalidate(count) => {
       for at, listed in batch.invalidations {
         invariant every done in batch.invalidations[..at] {
           every page: Page {
             every mapping: Mapping {
-              if done.span.meets(mapping.size, page) { not @holds(done.space, page, mapping) }
+              if done.run.span().meets(mapping.size, page) { not @holds(done.space, page, mapping) }
             }
           }
         }
 
         tag = @tags.get(listed.space) else panic("only a space's holders are given its work")
-        @buffers.invalidate(tag, listed.span)
+        @buffers.invalidate(tag, listed.run.span())
       }
 
-      @tally.invalidations += pages
+      @tally.invalidations += count
     }
     :flush => {
       @flush(edit holders)

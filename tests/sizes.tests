@@ -1,7 +1,7 @@
 // Large and huge pages, as a simulator with a page table sees them.
 import tlb {
   BufferShape, Config, Counts, Frame, Interrupt, Machine, Mapping, Page, PageSize, Shootdown,
-  SizeCounts, SizedAccess, Space, Work,
+  SizeCounts, SizedAccess, Space, Work, page_count,
 }
 
 const a = Space(1)
@@ -107,6 +107,58 @@ test "unmapping one page splits a large mapping, even on a core that sleeps thro
   }
 
   expect host.read(3, 600) == :hit(large(90))
+}
+
+test "unmapping a large page drops the small entries inside it" {
+  var host = Host(Machine(Config { cores: 1 }), [(513, small(61)), (1024, small(62))])
+  host.load(0, [513, 1024])
+  host.page_table.swap_remove((a, 513))
+  host.page_table[(a, 512)] = large(70)
+  expect host.read(0, 514) == :miss(large(70))
+  expect host.read(0, 513) == :hit(small(61))
+  host.machine.unmap(a, 512, size: :large)
+  expect host.machine.complete(0, a) == Shootdown { local_work: :invalidate(1) }
+  expect host.read(0, 513) == :miss(large(70))
+  expect host.read(0, 1024) == :hit(small(62))
+}
+
+test "a mapping of any size is one invalidation, in a batch and in a backlog" {
+  mappings: List<(Page, Mapping)> = [(20_000, small(60)), (20_480, large(70)), (262_144, huge(80))]
+  pages = mappings.map(mapping => mapping.0)
+  var host = Host(Machine(Config { cores: 2 }), mappings, core: 1)
+  host.load(1, pages)
+
+  host.machine.unmap(a, 0, 32, :large)
+  expect host.machine.complete(0, a).interrupts
+    == [Interrupt { from: 0, to: 1, space: a, work: :invalidate(32) }]
+  for (page, mapping) in mappings { expect host.read(1, page) == :hit(mapping) }
+
+  host.machine.unmap(a, 0, 31, :large)
+  host.machine.unmap(a, 524_288, size: :huge)
+  host.machine.unmap(a, 7)
+  expect host.machine.complete(0, a).interrupts
+    == [Interrupt { from: 0, to: 1, space: a, work: :flush }]
+  host.load(1, pages)
+  expect host.machine.counts(1) is Counts { invalidations: 32, flushes: 1, .. }
+
+  for (second, work) in [(16, Work.invalidate(32)), (17, Work.flush)] {
+    host.machine.go_idle(1)
+    for count in [16, second] {
+      host.machine.unmap(a, 0, count, :large)
+      expect host.machine.complete(0, a) == Shootdown { deferred: [1] }
+    }
+
+    expect host.machine.switch_to(1, a).work == work
+  }
+}
+
+test "the last huge page can be loaded and unmapped" {
+  first = page_count - 262_144
+  var host = Host(Machine(Config { cores: 1 }), [(first, huge(80))])
+  expect host.read(0, page_count - 1) == :miss(huge(80))
+  host.machine.unmap(a, first, size: :huge)
+  expect host.machine.complete(0, a) == Shootdown { local_work: :invalidate(1) }
+  expect host.read(0, page_count - 1) == :miss(huge(80))
 }
 
 test "a huge entry belongs to its tag" {
