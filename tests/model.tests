@@ -1,42 +1,58 @@
 // Compares a Machine with a plain version, whose buffers are lists and whose entries have no tags.
 import random { Rng }
 import tlb {
-  Access, Config, Counts, Frame, Interrupt, Machine, Shootdown, Space, Switch, Work, page_count,
+  Access, BufferShape, Config, Counts, Interrupt, Machine, Mapping, PageSize, Shootdown, SizeCounts,
+  SizedAccess, Space, Switch, Work, page_count,
 }
-import ./steps { Shape, Step, cores, long_run }
+import ./steps { LargerShape, Shape, Step, cores, long_run, run_at, sized_run, start_of }
 
-data Entry { space: Space, page: Int, frame: Frame }
-data Unmapping { space: Space, first: Int, count: Int }
+data Entry { space: Space, first: Int, mapping: Mapping }
+data Unmapping { space: Space, first: Int, count: Int, size: PageSize }
+
+// Whether it's of this space, and has a page from first up to end.
+fn Entry.overlaps(self, space: Space, first: Int, end: Int) -> Bool {
+  @space == space and max(@first, first) < min(@first + @mapping.size.pages, end)
+}
 
 data PlainCore {
   config: Config,
+  shapes: [BufferShape; 3],  // For each size.
   running: Space? = none,
   has_run: List<Space> = [],  // Since the last flush.
   entries: List<Entry> = [],  // The least recently used is first.
   backlog: List<Unmapping> = [],
   counts: Counts = Counts {},
+  size_counts: [SizeCounts; 3] = [SizeCounts {}; 3],
 }
 
 data PlainMachine { cores: List<PlainCore>, open: List<Unmapping> = [] }
 
-fn PlainCore.access(edit self, space: Space, page: Int, mapped: Frame?) -> Access {
-  if @entries.find_where(entry => entry.space == space and entry.page == page) is some(at) {
-    found = @entries.remove(at)
+fn PlainCore.access(edit self, space: Space, page: Int, mapped: Mapping?) -> SizedAccess {
+  covering = @entries.filter(entry => entry.overlaps(space, page, page + 1))
+  if covering.min_by(entry => entry.mapping.size.pages) is some(found) {
+    @entries.retain(entry => entry != found)
     @entries.push(found)
     @counts.hits += 1
-    return :hit(found.frame)
+    @size_counts[Int(found.mapping.size)].hits += 1
+    return :hit(found.mapping)
   }
 
-  frame = mapped else {
+  mapping = mapped else {
     @counts.faults += 1
     return :fault
   }
 
-  rivals = @entries.filter(entry => entry.page % @config.sets == page % @config.sets)
-  if rivals.size == @config.ways { @entries.retain(entry => entry != rivals[0]) }
-  @entries.push(Entry { space, page, frame })
+  size = mapping.size
+  BufferShape { sets, ways } = @shapes[Int(size)]
+  rivals = @entries.filter(
+    entry => entry.mapping.size == size
+      and entry.first / size.pages % sets == page / size.pages % sets
+  )
+  if rivals.size == ways { @entries.retain(entry => entry != rivals[0]) }
+  @entries.push(Entry { space, first: start_of(page, size), mapping })
   @counts.misses += 1
-  :miss(frame)
+  @size_counts[Int(size)].misses += 1
+  :miss(mapping)
 }
 
 fn PlainCore.flush(edit self) -> Work {
@@ -51,9 +67,8 @@ fn PlainCore.forget(edit self, unmappings: [Unmapping]) -> Work {
   if total == 0 { return :nothing }
   if total > @config.max_invalidations { return @flush() }
   for gone in unmappings {
-    for page in gone.first..gone.first + gone.count {
-      @entries.retain(entry => entry.space != gone.space or entry.page != page)
-    }
+    end = gone.first + gone.count * gone.size.pages
+    @entries.retain(entry => not entry.overlaps(gone.space, gone.first, end))
   }
 
   @counts.invalidations += total
@@ -94,9 +109,15 @@ fn PlainMachine.complete(edit self, from: Int, space: Space) -> Shootdown {
 // Each method makes one call on both machines, and expects the same answer.
 type Pair { machine: Machine, plain: PlainMachine, time: Int = 0 }
 
-fn Pair.new(config: Config) -> Pair {
-  plain = PlainMachine { cores: List.filled(config.cores, PlainCore { config }) }
-  Pair { machine: Machine(config), plain }
+// Without shapes for the large and huge buffers, the machine is left to its defaults.
+fn Pair.new(config: Config, larger: (BufferShape, BufferShape)? = none) -> Pair {
+  (large, huge) = larger else (BufferShape { sets: 8, ways: 4 }, BufferShape { sets: 1, ways: 4 })
+  shapes = [BufferShape { sets: config.sets, ways: config.ways }, large, huge]
+  plain = PlainMachine { cores: List.filled(config.cores, PlainCore { config, shapes }) }
+  Pair {
+    machine: if larger is none { Machine(config) } else { Machine(config, large, huge) },
+    plain,
+  }
 }
 
 fn Pair.switch_to(edit self, core: Int, space: Space) {
@@ -112,7 +133,13 @@ fn Pair.access(edit self, core: Int, page: Int) {
   space = @plain.cores[core].running else return
   @time += 1
   mapped = if @time % 7 == 6 { none } else { some(u64(@time)) }
-  expected = @plain.cores[core].access(space, page, mapped)
+  small = mapped.map(frame => Mapping { frame, size: :small })
+  expected: Access = match @plain.cores[core].access(space, page, small) {
+    :hit(mapping) => :hit(mapping.frame)
+    :miss(mapping) => :miss(mapping.frame)
+    :fault => :fault
+  }
+
   var walks = List<(Space, Int)>()
   access = @machine.access(core, page, (walked_space, walked_page) => {
     walks.push((walked_space, walked_page))
@@ -125,14 +152,34 @@ fn Pair.access(edit self, core: Int, page: Int) {
   if access is :hit(_) { expect walks.is_empty() } else { expect walks == [(space, page)] }
 }
 
+fn Pair.access_sized(edit self, core: Int, page: Int, size: PageSize) {
+  space = @plain.cores[core].running else return
+  @time += 1
+  mapped = if @time % 7 == 6 { none } else { some(Mapping { frame: u64(@time), size }) }
+  var walks = List<(Space, Int)>()
+  access = @machine.access_sized(core, page, (walked_space, walked_page) => {
+    walks.push((walked_space, walked_page))
+    mapped
+  })
+
+  expect access == @plain.cores[core].access(space, page, mapped)
+  if access is :hit(_) { expect walks.is_empty() } else { expect walks == [(space, page)] }
+}
+
 fn Pair.unmap(edit self, space: Space, first: Int, count: Int) {
   @machine.unmap(space, first, count)
-  @plain.open.push(Unmapping { space, first, count })
+  @plain.open.push(Unmapping { space, first, count, size: :small })
+}
+
+fn Pair.unmap_around(edit self, space: Space, page: Int, most: Int, size: PageSize) {
+  (first, count) = run_at(page, most, size)
+  @machine.unmap(space, first, count, size)
+  @plain.open.push(Unmapping { space, first, count, size })
 }
 
 fn Pair.unmap_all(edit self, space: Space) {
   @machine.unmap_all(space)
-  @plain.open.push(Unmapping { space, first: 0, count: page_count })
+  @plain.open.push(Unmapping { space, first: 0, count: page_count, size: :small })
 }
 
 fn Pair.complete(edit self, core: Int, space: Space) {
@@ -142,11 +189,13 @@ fn Pair.complete(edit self, core: Int, space: Space) {
 fn Pair.compare_cores(self) {
   for number, core in @plain.cores {
     expect @machine.counts(number) == core.counts and @machine.running(number) == core.running
+    for at, size in PageSize.all {
+      expect @machine.counts_for(number, size) == core.size_counts[at]
+    }
   }
 }
 
-fn compare(config: Config, run: [Step]) {
-  var pair = Pair(config)
+fn compare(take pair: Pair, run: [Step]) {
   for step in run {
     match step {
       :switch_to(core, space) => pair.switch_to(core, Space(space))
@@ -155,6 +204,9 @@ fn compare(config: Config, run: [Step]) {
       :unmap(space, first, count) => pair.unmap(Space(space), first, count)
       :unmap_all(space) => pair.unmap_all(Space(space))
       :complete(core, space) => pair.complete(core, Space(space))
+      :access_sized(core, place, size) => pair.access_sized(core, place.page(), size)
+      :unmap_sized(space, place, count, size) =>
+        pair.unmap_around(Space(space), place.page(), count, size)
     }
 
     pair.compare_cores()
@@ -162,11 +214,20 @@ fn compare(config: Config, run: [Step]) {
 }
 
 test "it agrees with the plain version" (shape: Shape, run: List<Step>) {
-  compare(shape.config(), run)
+  compare(Pair(shape.config()), run)
 }
 
 test "it agrees with the plain version over a long run" (shape: Shape, seed: u64) {
-  compare(shape.config(), long_run(seed))
+  compare(Pair(shape.config()), long_run(seed))
+}
+
+test "it agrees with the plain version over a long run of all three sizes" (
+  shape: Shape,
+  large: LargerShape,
+  huge: LargerShape,
+  seed: u64,
+) {
+  compare(Pair(shape.config(), (large.buffer(), huge.buffer())), sized_run(seed))
 }
 
 // Sets and ways.
@@ -187,8 +248,8 @@ const real_shapes: List<(Size, Size)> = [
   (128, 12),
 ]
 
-fn one_core(sets: Size, ways: Size) -> Pair {
-  Pair(Config { cores: 1, sets, ways, tags: 3, max_invalidations: 1000 })
+fn one_core(sets: Size, ways: Size, larger: (BufferShape, BufferShape)? = none) -> Pair {
+  Pair(Config { cores: 1, sets, ways, tags: 3, max_invalidations: 1000 }, larger)
 }
 
 // Fills a buffer several times over, from far-apart regions that include the first and last pages.
@@ -234,6 +295,58 @@ test "it agrees with the plain version once many hot pages have made a buffer go
   }
 }
 
+// Each size has more mappings than most buffers have entries, in three regions that overlap a
+// little.
+fn compare_sizes_under_pressure(take pair: Pair, edit rng: Rng) {
+  pool = List.filled_by(60 + rng.below(400), _ => {
+    size = PageSize.all[rng.below(3)]
+    number = rng.below(150) + if size == :small { 0 } else { rng.below(2) * 512 }
+    page = number * size.pages + rng.below(size.pages)
+    (if rng.below(8) == 0 { page_count - 1 - page } else { page }, size)
+  })
+
+  for _ in 0..2000 {
+    (page, size) = pool[rng.below(1 + rng.below(pool.size))]
+    space = Space(rng.below(2))
+    if pair.machine.running(0) is none and rng.below(20) == 0 { pair.switch_to(0, space) }
+    match rng.below(1000) {
+      0 => pair.unmap_all(space)
+      1..=3 => pair.go_idle(0)
+      4..=6 => pair.unmap_around(space, page, rng.below(600), PageSize.all[rng.below(3)])
+      7..=15 => pair.switch_to(0, space)
+      16..=40 => pair.unmap_around(space, page, rng.below(3), PageSize.all[rng.below(3)])
+      41..=80 => pair.complete(0, space)
+      81..=120 => pair.access(0, page)
+      else => pair.access_sized(0, page, size)
+    }
+
+    pair.compare_cores()
+  }
+}
+
+test "it agrees with the plain version on all three sizes, in buffers of real sizes" (seed: u64) {
+  var rng = random.new(seed)
+  compare_sizes_under_pressure(one_core(16, 4), edit rng)
+  shapes = real_shapes.map(((sets, ways)) => BufferShape { sets, ways })
+  for _ in 0..3 {
+    [small, large, huge] = rng.sample(shapes, 3) else panic("there are more than three shapes")
+    compare_sizes_under_pressure(one_core(small.sets, small.ways, (large, huge)), edit rng)
+  }
+}
+
+test "it agrees with the plain version once a buffer of larger entries has gone direct" (
+  seed: u64,
+) {
+  var rng = random.new(seed)
+  shape = BufferShape { sets: 1, ways: 80 }
+  for size in [PageSize.large, PageSize.huge] {
+    var pair = one_core(16, 4, (shape, shape))
+    pair.switch_to(0, Space(0))
+    for time in 0..1200 { pair.access_sized(0, time % 80 * size.pages, size) }
+    compare_sizes_under_pressure(pair, edit rng)
+  }
+}
+
 test "it agrees with the plain version on many cores, tags and spaces" (seed: u64) {
   var rng = random.new(seed)
   for (core_count, tags, space_count) in [(130, 2, 4), (64, 8, 10), (5, 9, 12), (2, 40, 60)] {
@@ -269,6 +382,7 @@ test "it agrees with the plain version as a full buffer passes 65,536 uses" (see
     repeats = 65_536 - 400 - rng.below(100)
     for _ in 0..repeats { _ = pair.machine.access(0, 0, (_, _) => none) }
     pair.plain.cores[0].counts.hits += repeats
+    pair.plain.cores[0].size_counts[0].hits += repeats
 
     for _ in 0..1000 {
       pair.access(0, rng.below(1 + rng.below(sets * ways * 4)))

@@ -1,17 +1,20 @@
-// Checks rules 1 to 5 in NOTES.md as a simulator would, knowing nothing of how the machine chooses
-// its work. So a mistake that the plain version shares is still caught here.
+// Checks rules 1 to 5 and 7 in NOTES.md as a simulator would, knowing nothing of how the machine
+// chooses its work. So a mistake that the plain version shares is still caught here.
 import random { Rng }
-import tlb { Config, Machine, Space, Work, page_count }
-import ./steps { Shape, Step, cores, long_run, pages, spaces }
+import tlb { Config, Machine, Mapping, PageSize, Space, Work, page_count }
+import ./steps {
+  LargerShape, Place, Shape, Step, cores, long_run, pages, run_at, sized_run, spaces, start_of,
+}
 
 type Standing = mapped | being_unmapped | gone
-data Translation { space: Space, page: Int, standing: Standing = :mapped }
+data Translation { space: Space, first: Int, size: PageSize, standing: Standing = :mapped }
 
 type Observer {
   machine: Machine,
   walks: List<Translation> = [],  // Each walk returns a new frame, which is its position here.
   has_run: List<Set<Space>> = List.filled(cores, Set<Space>()),  // Since the last reported flush.
   reported: List<Int> = List.filled(cores, 0),  // The interrupts to each core.
+  places: List<Place> = [],  // Where a probe looks for larger entries.
 }
 
 fn Observer.follow(edit self, step: Step) {
@@ -25,6 +28,12 @@ fn Observer.follow(edit self, step: Step) {
       @note_unmapping(Space(space), 0, page_count)
     }
     :complete(core, space) => @complete(core, Space(space))
+    :access_sized(core, place, size) => @access_sized(core, place.page(), size)
+    :unmap_sized(space, place, most, size) => {
+      (first, count) = run_at(place.page(), most, size)
+      @machine.unmap(Space(space), first, count, size)
+      @note_unmapping(Space(space), first, count * size.pages)
+    }
   }
 }
 
@@ -45,7 +54,8 @@ fn Observer.note_work(edit self, core: Int, work: Work) {
 
 fn Observer.note_unmapping(edit self, space: Space, first: Int, count: Int) {
   for edit walk in @walks {
-    if walk.space == space and first <= walk.page < first + count and walk.standing == :mapped {
+    shares_a_page = max(first, walk.first) < min(first + count, walk.first + walk.size.pages)
+    if walk.space == space and shares_a_page and walk.standing == :mapped {
       walk.standing = :being_unmapped
     }
   }
@@ -54,14 +64,31 @@ fn Observer.note_unmapping(edit self, space: Space, first: Int, count: Int) {
 fn Observer.access(edit self, core: Int, page: Int) {
   space = @machine.running(core) else return
   match @machine.access(core, page, (_, _) => u64(@walks.size)) {
-    :hit(frame) => {
-      used = @walks[Int(frame)]
-      expect used.standing != :gone                     // Rule 1
-      expect used.space == space and used.page == page  // Rule 2
-    }
-    :miss(_) => @walks.push(Translation { space, page })
+    :hit(frame) => @walks[Int(frame)].check_hit(space, page)
+    :miss(_) => @walks.push(Translation { space, first: page, size: :small })
     :fault => panic("every walk finds a frame")
   }
+}
+
+// With no size, the page isn't mapped.
+fn Observer.access_sized(edit self, core: Int, page: Int, mapped: PageSize?) {
+  space = @machine.running(core) else return
+  found = mapped.map(size => Mapping { frame: u64(@walks.size), size })
+  match @machine.access_sized(core, page, (_, _) => found) {
+    :hit(Mapping { frame, size }) => {
+      @walks[Int(frame)].check_hit(space, page)
+      expect @walks[Int(frame)].size == size
+    }
+    :miss(Mapping { size, .. }) =>
+      @walks.push(Translation { space, first: start_of(page, size), size })
+    :fault => expect mapped is none
+  }
+}
+
+fn Translation.check_hit(self, space: Space, page: Int) {
+  expect @standing != :gone                     // Rule 1
+  expect @space == space                        // Rule 2
+  expect @first <= page < @first + @size.pages  // Rule 7
 }
 
 fn Observer.complete(edit self, core: Int, space: Space) {
@@ -87,26 +114,37 @@ fn Observer.probe(self) {
     var trial = copy self
     for core in 0..cores {
       trial.follow(:switch_to(core, space))
+      for place in @places { trial.access_sized(core, place.page(), none) }
       for page in 0..pages { trial.access(core, page) }
       expect trial.machine.counts(core).interrupts_received == trial.reported[core]  // Rule 5
     }
   }
 }
 
-fn check_rules(config: Config, run: [Step]) {
-  var observer = Observer { machine: Machine(config) }
+fn check_rules(take machine: Machine, run: [Step]) {
+  var observer = Observer { machine }
   for step in run {
     observer.follow(step)
+    if step is :access_sized(_, place, _) { observer.places.push_unique(place) }
     if step is :complete(_, _) { observer.probe() }
   }
 
   observer.probe()
 }
 
-test "the rules hold" (shape: Shape, run: List<Step>) { check_rules(shape.config(), run) }
+test "the rules hold" (shape: Shape, run: List<Step>) { check_rules(Machine(shape.config()), run) }
 
 test "the rules hold over a long run" (shape: Shape, seed: u64) {
-  check_rules(shape.config(), long_run(seed))
+  check_rules(Machine(shape.config()), long_run(seed))
+}
+
+test "the rules hold over a long run of all three sizes" (
+  shape: Shape,
+  large: LargerShape,
+  huge: LargerShape,
+  seed: u64,
+) {
+  check_rules(Machine(shape.config(), large.buffer(), huge.buffer()), sized_run(seed))
 }
 
 // More than a large buffer has slots, so that some entries are only in its store, and some are in
@@ -171,20 +209,38 @@ const small_world: List<Step> = [
   :complete(0, 1),
 ]
 
-fn Observer.explore(self, depth: Int) {
+fn Observer.explore(self, world: [Step], depth: Int) {
   @probe()
   if depth == 0 { return }
-  for step in small_world {
+  for step in world {
     var next = copy self
     next.follow(step)
 
     // A step that changes nothing leads only to runs that are tried without it.
-    if next != self { next.explore(depth - 1) }
+    if next != self { next.explore(world, depth - 1) }
   }
 }
 
 test "the rules hold in every run of six steps in a small world" {
   set_time_limit(120s)
   config = Config { cores, sets: 1, ways: 2, tags: each(1, 2), max_invalidations: each(0, 1) }
-  Observer { machine: Machine(config) }.explore(6)
+  Observer { machine: Machine(config) }.explore(small_world, 6)
+}
+
+test "the rules hold in every run of six steps in which a larger page is split" {
+  set_time_limit(120s)
+  size = each(PageSize.large, PageSize.huge)
+  start = Place { huge: 1, large: 1, small: 1 }
+  end = Place { huge: 1, large: if size == :large { 1 } else { 4 }, small: 4 }
+  world: List<Step> = [
+    :switch_to(1, 0),
+    :switch_to(1, 1),
+    :go_idle(1),
+    :access_sized(1, start, size),
+    :unmap_sized(0, end, 1, :small),
+    :complete(0, 0),
+  ]
+
+  config = Config { cores, tags: each(1, 2), max_invalidations: each(0, 1) }
+  Observer { machine: Machine(config), places: [start, end] }.explore(world, 6)
 }
