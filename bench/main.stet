@@ -1,6 +1,6 @@
 // Times each kind of call. Pages are drawn at random, so that the host can't predict its branches.
 import random
-import tlb { Config, Frame, Machine, Page, Space }
+import tlb { BufferShape, Config, Frame, Machine, Mapping, Page, PageSize, Space }
 
 fn busy_machine(config: Config) -> Machine {
   var machine = Machine(config)
@@ -30,6 +30,46 @@ fn time_accesses(sets: Size, ways: Size, working_set: Int) {
   })
 }
 
+// Every buffer has entries, and the accesses go to a full buffer's worth of this size.
+fn time_sized_hits(size: PageSize, small: BufferShape, larger: BufferShape) {
+  config = Config { cores: 4, sets: small.sets, ways: small.ways }
+  var machine = Machine(config, larger, larger), rng = random.new(1)
+  for core in 0..4 {
+    machine.switch_to(core, Space(0))
+    for other in PageSize.all {
+      for number in 0..2000 {
+        page = ((1 + Int(other)) << 40) + number * other.pages
+        _ = machine.access_sized(core, page, (_, _) => Mapping { frame: 0, size: other })
+      }
+    }
+  }
+
+  shape = if size == :small { small } else { larger }
+  pages = List.filled_by(1 << 16, _ => Page(rng.below(shape.sets * shape.ways * size.pages)))
+  name = "{size} hit, {small.sets} x {small.ways} small, {larger.sets} x {larger.ways} larger"
+  time(name, 30_000_000, call => {
+    core = (call >> 10) & 3
+    found = machine.access_sized(core, pages[call & 0xffff], (_, page) => {
+      Mapping { frame: Frame(page / size.pages), size }
+    })
+
+    Int(found.mapping()?.frame else panic("every page is mapped"))
+  })
+}
+
+fn time_sized_shootdowns(size: PageSize, sets: Size, ways: Size) {
+  var machine = busy_machine(Config { cores: 4, sets, ways })
+  for core in 0..4 {
+    for page in 0..sets * ways { _ = machine.access(core, page, (_, _) => 0) }
+    _ = machine.access_sized(core, sets * ways, (_, _) => Mapping { frame: 0, size: :large })
+  }
+
+  time("{size} shootdown, 4 cores, {sets} x {ways} small", 200_000, call => {
+    machine.unmap(Space(0), (call + 1) * 262_144, size: size)
+    machine.complete(0, Space(0)).interrupts.size
+  })
+}
+
 fn time_switches(spaces: Int) {
   var machine = busy_machine(Config { cores: 4, tags: 8 }), rng = random.new(1)
   time("switch, 8 tags, {spaces} spaces", 5_000_000, call => {
@@ -53,6 +93,12 @@ fn main() {
   }
 
   for working_set in [64, 128] { time_accesses(128, 12, working_set) }
+  for size in PageSize.all {
+    time_sized_hits(size, BufferShape { sets: 16, ways: 4 }, BufferShape { sets: 8, ways: 4 })
+    time_sized_hits(size, BufferShape { sets: 128, ways: 12 }, BufferShape { sets: 128, ways: 4 })
+    for (sets, ways) in [(16, 4), (128, 12)] { time_sized_shootdowns(size, sets, ways) }
+  }
+
   for spaces in [8, 1_000_000] { time_switches(spaces) }
   for (cores, holders) in [(4, 4), (4096, 4), (4096, 4096)] { time_shootdowns(cores, holders) }
 }
