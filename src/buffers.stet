@@ -89,16 +89,20 @@ pub fn Buffers.counts(self, size: PageSize) -> SizeCounts {
 }
 
 // A quicker look_up, which finds only small entries, and may return none for one that's here.
-pub inline fn Buffers.try_guess(edit self, page: Page) -> Frame? {
+pub inline fn Buffers.try_guess(edit self, key: u64) -> Frame? {
   claim if result is some(frame) {
-    @selected() is some(tag) and @answers(tag, page, Mapping { frame, size: :small })
+    key != idle_prefix and every tag: Tag {
+      every page: Page {
+        if key == key_of(tag, page) { @answers(tag, page, Mapping { frame, size: :small }) }
+      }
+    }
   } else {
     self == old self
   }
 
   claim @holds_same_as(old self) and @prefix == old @prefix
 
-  @small.try_guess(@key_for(:small, page))
+  @small.try_guess(key)
 }
 
 // Returns the smallest entry that has the page, and counts that one as used.
@@ -182,9 +186,10 @@ pub fn Buffers.flush(edit self) {
   }
 }
 
-inline fn Buffers.key_for(self, size: PageSize, page: Page) -> u64 {
+pub inline fn Buffers.key_for(self, size: PageSize, page: Page) -> u64 {
   // An access makes the same key as an invalidation does, so no other tag or mapping has it.
   claim if @selected() is some(tag) { result == key_of(tag, size.number_of(page)) }
+  claim if @selected() is none { result == idle_prefix }
 
   with_page(@prefix, size.number_of(page))
 }

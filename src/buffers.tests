@@ -14,7 +14,7 @@ test "with no tag selected, no page hits" {
   }
 
   buffers.select(none)
-  expect buffers.try_guess(page) is none
+  expect buffers.try_guess(buffers.key_for(:small, page)) is none
 }
 
 test "an entry answers for its own tag and pages, and no others" {

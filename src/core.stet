@@ -7,6 +7,7 @@ import ./batch { Batch }
 import ./buffers { Buffers }
 import ./config { BufferShape, Config }
 import ./holders { Holders }
+import ./keys { page_of }
 import ./reports { Counts, SizeCounts, SizedAccess, Switch, Work }
 import ./tags { Tags }
 
@@ -56,26 +57,28 @@ pub inline fn Core.access<E>(
     identical(self, old self)
   }
 
-  if @buffers.try_guess(page) is some(frame) { return :hit(Mapping { frame, size: :small }) }
-  @search_or_walk(page, walk)
+  key = @buffers.key_for(:small, page)
+  if @buffers.try_guess(key) is some(frame) { return :hit(Mapping { frame, size: :small }) }
+  @search_or_walk(key, walk)
 }
 
 // A simd function isn't inlined. With one call for all but the usual hit, the simulator's loop
-// keeps its values in registers.
+// keeps its values in registers. It takes the small key, so that a hit needn't keep the page too.
 simd fn Core.search_or_walk<E>(
   edit self,
-  page: Page,
+  key: u64,
   walk: fn(Space, Page) -> Mapping? fails E,
 ) -> SizedAccess fails E {
   proved require @is_valid()
   claim @is_valid() and @has_accessed(old self)
   claim if succeeds {
-    @running is some(space) and @has_answered(old self, space, page, result)
+    @running is some(space) and @has_answered(old self, space, page_of(key), result)
   } else {
     identical(self, old self)
   }
 
   space = @running else panic("an idle core can't access memory")
+  page = page_of(key)
   if @buffers.look_up(page) is some(mapping) { return :hit(mapping) }
   mapping = walk(space, page) else {
     @tally.faults += 1
