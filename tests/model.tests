@@ -6,12 +6,12 @@ import tlb {
 }
 import ./steps { LargerShape, Shape, Step, cores, long_run, run_at, sized_run, start_of }
 
-data Entry { space: Space, first: Int, mapping: Mapping }
+data Entry { space: Space, first: Int, end: Int, set: Int, mapping: Mapping }
 data Unmapping { space: Space, first: Int, count: Int, size: PageSize }
 
 // Whether it's of this space, and has a page from first up to end.
 fn Entry.overlaps(self, space: Space, first: Int, end: Int) -> Bool {
-  @space == space and max(@first, first) < min(@first + @mapping.size.pages, end)
+  @space == space and @first < end and first < @end and first < end
 }
 
 data PlainCore {
@@ -30,7 +30,7 @@ data PlainMachine { cores: List<PlainCore>, open: List<Unmapping> = [] }
 fn PlainCore.access(edit self, space: Space, page: Int, mapped: Mapping?) -> SizedAccess {
   covering = @entries.filter(entry => entry.overlaps(space, page, page + 1))
   if covering.min_by(entry => entry.mapping.size.pages) is some(found) {
-    @entries.retain(entry => entry != found)
+    @entries.remove(@entries.find(found) else panic("it came from there"))
     @entries.push(found)
     @counts.hits += 1
     @size_counts[Int(found.mapping.size)].hits += 1
@@ -44,12 +44,11 @@ fn PlainCore.access(edit self, space: Space, page: Int, mapped: Mapping?) -> Siz
 
   size = mapping.size
   BufferShape { sets, ways } = @shapes[Int(size)]
-  rivals = @entries.filter(
-    entry => entry.mapping.size == size
-      and entry.first / size.pages % sets == page / size.pages % sets
-  )
+  set = page / size.pages % sets
+  rivals = @entries.filter(entry => entry.set == set and entry.mapping.size == size)
   if rivals.size == ways { @entries.retain(entry => entry != rivals[0]) }
-  @entries.push(Entry { space, first: start_of(page, size), mapping })
+  first = start_of(page, size)
+  @entries.push(Entry { space, first, end: first + size.pages, set, mapping })
   @counts.misses += 1
   @size_counts[Int(size)].misses += 1
   :miss(mapping)
