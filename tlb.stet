@@ -197,6 +197,12 @@ pub inline fn Machine.access<E>(
     walk(space, wanted).map(frame => Mapping { frame, size: :small })
   })
 
+  // Each caller's walk needs this proof again, and these steps keep it short.
+  prove if access is :miss(mapping) { mapping.size == :small }
+  prove if access is :miss(mapping) and @running(core) is some(space) {
+    @can_use_as(Translation { core, space, page, frame: mapping.frame }, :small)
+  }
+
   match access {
     :hit(mapping) => :hit(mapping.frame)
     :miss(mapping) => :miss(mapping.frame)
@@ -379,6 +385,14 @@ pub simd fn Machine.complete(edit self, core: Int, space: Space) -> ignorable Sh
       target.interrupt(batch, edit @holders)
       if shootdown.interrupts.is_empty() { shootdown.interrupts.reserve(count) }
       shootdown.interrupts.push(Interrupt { from: core, to: holder, space, work: batch.work })
+    }
+  }
+
+  prove every other, now in @cores { now.has_no_more_than((old @cores)[other]) }
+
+  prove every used: Translation {
+    every size: PageSize {
+      if @can_use_as(used, size) and used.space == space { not batch.drops(space, size, used.page) }
     }
   }
 

@@ -142,6 +142,9 @@ pub inline fn Buffers.insert(edit self, page: Page, mapping: Mapping) {
     }
   }
 
+  prove @selected() is some(tag)
+    and every frame: Frame { not @holds(tag, page, Mapping { frame, size: mapping.size }) }
+
   key = @key_for(mapping.size, page)
   match mapping.size {
     :small => @small.insert(key, mapping.frame)
