@@ -1,6 +1,6 @@
 // Runs the package at sizes that are too slow for an ordinary test.
 import random
-import tlb { Config, Frame, Machine, Space, page_count }
+import tlb { BufferShape, Config, Frame, Machine, Mapping, PageSize, Space, page_count }
 
 fn insist(holds: Bool, rule: Str) {
   if not holds { panic("broken: {rule}") }
@@ -54,6 +54,53 @@ fn large_buffer_and_batch() {
   }
 }
 
+// A million entries of one size, every other one of which loses a single page.
+fn many_larger_entries(size: PageSize) {
+  count = 1 << 20
+  shape = BufferShape { sets: count / 4, ways: 4 }
+  var machine = Machine(Config { cores: 1, max_invalidations: count }, shape, shape)
+  machine.switch_to(0, Space(1))
+  start = page_count - count * size.pages
+  for number in 0..count {
+    first = start + number * size.pages
+    _ = machine.access_sized(0, first, (_, _) => Mapping { frame: Frame(number), size })
+    if number % 2 == 1 { machine.unmap(Space(1), first + number % size.pages) }
+  }
+
+  machine.go_idle(0)
+  machine.complete(0, Space(1))
+  machine.switch_to(0, Space(1))
+  for number in 0..count {
+    access = machine.access_sized(0, start + (number + 1) * size.pages - 1, (_, _) => none)
+    kept = Mapping { frame: Frame(number), size }
+    insist(access == if number % 2 == 1 { :fault } else { :hit(kept) }, "only split ones are gone")
+  }
+}
+
+// The most single invalidations that a batch can have, each of a huge page.
+fn longest_run(ways: Size) {
+  count = 1 << 32
+  shape = BufferShape { sets: 8, ways }
+  var machine = Machine(Config { cores: 1, sets: 8, ways, max_invalidations: count }, shape, shape)
+  machine.switch_to(0, Space(1))
+  first = page_count - count * 262_144
+  for size in PageSize.all {
+    for page in [first - size.pages, first + size.pages - 1, page_count - size.pages] {
+      _ = machine.access_sized(0, page, (_, _) => Mapping { frame: 70, size })
+    }
+  }
+
+  machine.unmap(Space(1), first, count, :huge)
+  insist(machine.complete(0, Space(1)).local_work == :invalidate(count), "it isn't a flush")
+  for size in PageSize.all {
+    before = machine.access_sized(0, first - size.pages, (_, _) => none)
+    insist(before == :hit(Mapping { frame: 70, size }), "the entries before the run are kept")
+    for page in [first + size.pages - 1, page_count - size.pages] {
+      insist(machine.access(0, page, (_, _) => none) == :fault, "those inside it are gone")
+    }
+  }
+}
+
 // The hot pages grow and shrink, so that a large buffer goes direct and back, over many rewinds.
 fn long_run(sets: Size, ways: Size) {
   var machine = Machine(Config { cores: 1, sets, ways }), rng = random.new(1), hits = 0
@@ -87,4 +134,6 @@ fn main() {
   many_cores()
   many_spaces()
   large_buffer_and_batch()
+  for size in [PageSize.large, PageSize.huge] { many_larger_entries(size) }
+  for ways in [4, 100] { longest_run(ways) }
 }
