@@ -193,14 +193,22 @@ pub inline fn Machine.access<E>(
     }
   }
 
+  spec before = self
   access = @access_sized(core, page, (space, wanted) => {
     walk(space, wanted).map(frame => Mapping { frame, size: :small })
   })
 
-  // Each caller's walk needs this proof again, and these steps keep it short.
-  prove if access is :miss(mapping) { mapping.size == :small }
+  // A caller's proofs check these claims again for each walk. These steps keep that quick.
   prove if access is :miss(mapping) and @running(core) is some(space) {
-    @can_use_as(Translation { core, space, page, frame: mapping.frame }, :small)
+    mapping.size == :small
+      and @can_use_as(Translation { core, space, page, frame: mapping.frame }, :small)
+  }
+
+  // Whatever a hit's size, it's one of can_use's three.
+  prove if access is :hit(mapping) and @running(core) is some(space) {
+    before.can_use(Translation { core, space, page, frame: mapping.frame })
+  } by {
+    cases (access.mapping()?.size else :small)
   }
 
   match access {

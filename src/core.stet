@@ -152,6 +152,7 @@ pub inline fn Core.apply(edit self, batch: Batch, edit holders: Holders) {
     :nothing => {}
     :invalidate(count) => {
       for at, listed in batch.invalidations {
+        // No entry is left that shares a page with a run that has been done.
         invariant every done in batch.invalidations[..at] {
           every page: Page {
             every mapping: Mapping {
