@@ -29,6 +29,47 @@ fn main() {
 
 demo/main.stet goes on to idle cores, flushes and recycled tags. `stet build demo/main.stet -o tmp/demo && tmp/demo` prints demo/output.txt.
 
+## Large and huge pages
+A mapping is `:small` (1 page), `:large` (512 pages) or `:huge` (262,144 pages), and starts at a multiple of its size. Page numbers always count small pages. To use the larger sizes, call `access_sized`, whose walk says which size it found.
+
+```stet
+import local/tlb { BufferShape, Config, Machine, Mapping, Page, PageSize, Space }
+
+// The table has each mapping under its first page.
+fn walk(page_table: Map<(Space, Page), Mapping>, space: Space, page: Page) -> Mapping? {
+  for size in PageSize.all {
+    mapping = page_table.get((space, page - page % size.pages)) else continue
+    if mapping.size == size { return mapping }
+  }
+
+  none
+}
+
+fn main() {
+  var machine = Machine(Config { cores: 4 }, large: BufferShape { sets: 128, ways: 4 })
+  var page_table = Map<(Space, Page), Mapping>()
+  server = Space(1)
+  page_table[(server, 512)] = Mapping { frame: 70, size: :large }  // Pages 512 to 1,023.
+
+  machine.switch_to(1, server)
+  for page in [700, 1023] {
+    access = machine.access_sized(1, page, (space, wanted) => walk(page_table, space, wanted))
+    Console.print("{access}")  // A miss and then a hit, each with frame 70 and size large.
+  }
+
+  page_table.swap_remove((server, 512))
+  machine.unmap(server, 512, size: :large)
+  Console.print("{machine.complete(0, server).interrupts[0].work}")  // invalidate(1)
+
+  after = machine.access_sized(1, 700, (space, wanted) => walk(page_table, space, wanted))
+  Console.print("{after}")  // fault
+}
+```
+
+Every page of a mapping gives the same frame, so add `page % size.pages` yourself if you need it.
+
+Each core has a buffer for each size. The three share its tags, and a full flush empties them all. An access hits if any of them has an entry around its page. If several do, as they may while a mapping changes size, the smallest answers, and only that one counts as used.
+
 ## Calls
 Cores are numbered from 0, and start out idle. Page numbers are below 2^52, and a frame is any u64.
 
@@ -36,25 +77,29 @@ Cores are numbered from 0, and start out idle. Page numbers are below 2^52, and 
 |-|-|
 | `switch_to(core, space)` | Runs a space. Returns its tag, the core's generation, and the work that the core did first. |
 | `go_idle(core)` | Makes a core idle until its next switch. |
-| `access(core, page, walk)` | Returns `:hit(frame)`, `:miss(frame)` or `:fault`. Calls your `walk` unless it's a hit. |
-| `unmap(space, first, count = 1)` | Adds pages to the space's batch. Use it for a changed mapping too. Cores can still use the old translations. |
+| `access(core, page, walk)` | Returns `:hit(frame)`, `:miss(frame)` or `:fault`. Calls your `walk` unless it's a hit. What that finds is small, but an entry of any size can hit. |
+| `access_sized(core, page, walk)` | The same, with a `Mapping { frame, size }` in place of each frame. |
+| `unmap(space, first, count = 1, size = :small)` | Adds `count` mappings of that size to the space's batch. `first` is a multiple of the size. Use it for a changed mapping too. Cores can still use the old translations. |
 | `unmap_all(space)` | Adds every page. Complete this before you reuse a space's number. Switch cores away from the space first, or they'll be interrupted for the number's next owner. |
 | `complete(core, space)` | Carries out the batch. Returns the core's `local_work`, the `interrupts` sent and the cores that `deferred`. |
 | `running(core)`, `counts(core)`, `has_core(core)` | Return a core's space, its totals, and whether it exists. |
+| `counts_for(core, size)` | Returns a core's `hits` and `misses` of one size, which its totals include. |
 
 | Config | Default | Meaning |
 |-|-|-|
 | `cores` | | At least 1. |
-| `sets`, `ways` | 16, 4 | Each buffer's shape. `sets` is a power of two, and there are at most 2^32 entries. A full set replaces its least recently used entry. |
+| `sets`, `ways` | 16, 4 | The small buffer's shape. `sets` is a power of two, and there are at most 2^32 entries. A full set replaces its least recently used entry. |
 | `tags` | 8 | The tags on each core, from 1 to 4095. |
-| `max_invalidations` | 32 | The most pages to invalidate singly, up to 2^32. With 0, every batch is a flush. |
+| `max_invalidations` | 32 | The most mappings to invalidate singly, up to 2^32. With 0, every batch is a flush. |
+
+`Machine(config, large, huge)` also takes a `BufferShape { sets, ways }` for each of the other buffers, under the same limits. They default to 8 × 4 and 1 × 4. The low bits of a mapping's number, which is its first page divided by its size, choose its set.
 
 A number outside these ranges panics, and so does an access by an idle core.
 
 ## How it chooses
-Each core hands out its tags in order. When none is left, it flushes its whole buffer and starts a new generation, without involving any other core. Every other full flush starts a generation too.
+Each core hands out its tags in order. When none is left, it flushes its buffers and starts a new generation, without involving any other core. Every other full flush starts a generation too.
 
-A batch is done as single invalidations, or as a full flush if it has more than `max_invalidations` pages. The first row that fits says what each core does.
+A batch is done as single invalidations, or as a full flush if it has more than `max_invalidations` mappings, whatever their sizes. An invalidation drops each of the space's entries that shares a page with it. So unmapping one small page drops the large entry around it, and unmapping a large page drops the small entries inside it. The first row that fits says what each core does.
 
 | The core | What happens |
 |-|-|
@@ -64,54 +109,60 @@ A batch is done as single invalidations, or as a full flush if it has more than 
 | is any other | It's interrupted once, and does the work. |
 
 ## Speed
-bench/server.stet simulates a busy server with 64 cores and 400 spaces, where 97 in 100 accesses hit. These are rough figures for its 500 million accesses, on a shared x86-64 machine. About 1 s of each time is the simulator's own.
+bench/server.stet simulates a busy server with 64 cores and 400 spaces, where pages are small and 97 in 100 accesses hit. These are rough figures for its 500 million accesses, on a shared x86-64 machine. About 1 s of each time is the simulator's own.
 
 | Sets × ways | Time | The program's memory |
 |-|-|-|
-| 16 × 4 | 2.3 s | 0.6 MB |
-| 128 × 12 | 2.5 s | 6.6 MB |
-| 1 × 64 | 2.3 s | 0.6 MB |
+| 16 × 4 | 2.3 s | 0.9 MB |
+| 128 × 12 | 2.5 s | 6.8 MB |
+| 1 × 64 | 2.3 s | 0.9 MB |
 
-Each core has 64 slots, and a hit usually looks at just one of them. A buffer of up to 64 entries is only those slots. A larger one copies its recent entries into them, or goes around them while too many pages are hot. bench/main.stet times each call:
+Each buffer has 64 slots, and a hit usually looks at just one of them. A buffer of up to 64 entries is only those slots. A larger one copies its recent entries into them, or goes around them while too many pages are hot. bench/main.stet times each call:
 
 | Call | Time |
 |-|-|
-| A hit | 3 ns, or 5 ns with 1,500 hot pages |
+| A small hit | 3 ns, or 5 ns with 1,500 hot pages |
+| A large hit | 8 ns, or 15 ns with 512 hot mappings and a 128 × 12 small buffer |
+| A huge hit | 12 ns, or 21 ns with 512 hot mappings and a 128 × 12 small buffer |
 | A miss in a full set, with 16 × 4, 1 × 64 or 128 × 12 | 11, 23 or 38 ns, plus your walk |
 | A miss in a full set of 1,024 ways | 1,700 ns, plus your walk |
 | A switch | 27 ns, or 45 ns if each needs a new tag |
 | Unmapping and completing a page | 25 to 50 ns for each core that might hold it |
+| The same for a large or a huge page | 45 or 90 ns, or 1,400 or 2,400 ns with a full 128 × 12 small buffer |
 
-A core takes about 3 KB. A buffer of over 64 entries adds 69 to 101 bytes for each. All of that is allocated at the start, so that an access never has to.
+A larger hit costs more because it has to rule out a smaller entry first. A core skips its large and huge buffers unless it has loaded one of them since its last flush.
+
+A core takes about 9 KB. A buffer of over 64 entries adds 69 to 101 bytes for each. All of that is allocated at the start, so that an access never has to.
 
 Three settings cost much more when they're far beyond real hardware's:
-- **`ways`.** A miss, a fault and an invalidation each search a whole set, even an empty one. With 1 × 2^20 that takes 100 µs, so model a buffer that never fills with many sets, such as 65,536 × 16.
-- **`cores`.** Each space that has a tag takes a bit for every core up to the highest that has run it. With eight spaces of their own each, 4,096 cores take 23 MB in all, 16,384 take 220 MB and 65,536 take 2.3 GB. At 16,384, a shootdown or a switch that needs a tag takes up to 400 ns more.
+- **`ways`.** A miss, a fault, an invalidation and a hit on a larger size each search a whole set, even an empty one. With 1 × 2^20 that takes 100 µs, so model a buffer that never fills with many sets, such as 65,536 × 16.
+- **`cores`.** Each space that has a tag takes a bit for every core up to the highest that has run it. With eight spaces of their own each, 4,096 cores take 49 MB in all, 16,384 take 320 MB and 65,536 take 2.8 GB. At 16,384, a shootdown or a switch that needs a tag takes up to 400 ns more.
 - **`max_invalidations`.** An idle core keeps 24 bytes for each `unmap` that it sleeps through, until its backlog passes this limit. With 2^32, a million of them and 63 idle cores take 1.5 GB.
 
 package.counts tells the compiler which branches are usual, which saves a caller about a tenth. After changing the code, take it again with `stet build bench/server.stet --profile --for-package -- tmp/server 30`.
 
 ## What's proved and what's tested
-proved.stet has a simulator with a page table, which keeps its own records of its calls and what they reported. These are proved of it for every `Config`, and any calls in any order:
-- **Once an unmapping completes, no core can use the old translation,** even one that slept through it. An access gives what the running space's table has for that page. The only exception is a hit on a frame that the table used to have there, with no unmapping of the page completed since it changed.
-- **A recycled tag never exposes its previous owner's entries.** By the same claim, an access never gives a frame that its own space didn't have for that page.
+proved.stet has a simulator with a page table, which keeps its own records of its calls and what they reported. These are proved of it for every `Config` and shape of buffer, all three sizes, and any calls in any order:
+- **Once an unmapping completes, no core can use the old translation,** even one that slept through it. A miss or a fault gives what a walk of the running space's table finds. A hit gives a mapping that the table has around that page, or one that it used to have, if no unmapping of **any one of that mapping's pages** has been completed since it changed.
+- **A recycled tag never exposes its previous owner's entries.** By the same claim, an access never gives a frame that its own space didn't have for that page. So an entry answers only for its own space, and only for the pages of its own mapping.
 - **A core that hasn't run a space since its last full flush is never interrupted on that space's behalf.**
 - An idle core is never interrupted, and a batch interrupts a busy one at most once.
 
 They rest on the claims of each call in tlb.stet, which your own proofs can use too. Also proved:
 - Every interruption is reported. A core's `interrupts_received` goes up exactly when a shootdown lists it, and a busy core that's neither listed nor completing the batch is left exactly as it was.
-- An access hits exactly when the core has a usable translation of the page, and a miss loads one. If your walk fails, nothing changes.
-- A buffer of any shape returns only what was put in it and not since dropped. An invalidation drops exactly its own tag's pages, and accesses and invalidations use the same keys, which no two pairs of a tag and a page share.
-- A batch becomes a flush exactly when it's given more than `max_invalidations` pages. Until then it has just those pages, and counts them. Each interruption reports that work, and completing an empty batch disturbs no core.
+- An access hits exactly when the core has a usable translation of the page, and then the smallest answers. A miss loads one, for its own mapping's pages alone. If your walk fails, nothing changes.
+- A buffer of any shape returns only what was put in it and not since dropped. An invalidation drops exactly its own tag's entries, of any size, that share a page with it. Accesses and invalidations use the same keys, which no two pairs of a tag and a mapping share in one buffer.
+- A batch becomes a flush exactly when it's given more than `max_invalidations` mappings. Until then it has just their pages, and counts each mapping once. Each interruption reports that work, and completing an empty batch disturbs no core.
 - An access never allocates or frees unless your walk does, even in a copy of a machine. You can claim `never allocates` over it.
 
 Where the proofs stop:
 - They cover calls that return. That a valid call doesn't panic is only tested. A call's arguments, and the indexes that aren't proved, are checked at run time.
-- The claims about `access` are proved for the walks in this package, which include a page table and one that fails. Your program's proofs check them again for yours.
+- The claims about `access` and `access_sized` are proved for the walks in this package, which include a page table and one that fails. Your program's proofs check them again for yours.
 - They say what a core mustn't use, and little about what it keeps or reports. So these are **only tested**:
-  - that a buffer has the shape that you asked for, and loses an entry only to an unmapping, a reported flush, or a miss in a full set whose least recently used entry it is
+  - that a buffer has the shape that you asked for, and loses an entry only to an unmapping that shares a page with it, a reported flush, or a miss in a full set whose least recently used entry it is
+  - that only the entry that answers counts as used
   - that your walk is called once for a miss or a fault, and never for a hit
   - when a core runs out of tags, and when a backlog becomes a flush
   - a switch's tag, generation and number of invalidations, the `deferred` list, that `local_work` reports single invalidations, and every count but `interrupts_received`
 
-tests/model.tests compares every result, count and call of the walk with a plain version, on small and large buffers. tests/rules.tests checks rules 1 to 5 of NOTES.md as a simulator would, on random runs with small and large buffers, and on every run of six steps in a small world. test/large.stet tries 16,384 cores, two million spaces, a buffer of a million entries, and runs of eight million steps against a plain buffer.
+tests/model.tests compares every result, count and call of the walk with a plain version, for all three sizes and buffers of many shapes. tests/rules.tests checks rules 1 to 5 and 7 of NOTES.md as a simulator would, on random runs, and on every run of six steps in two small worlds. tests/sizes.tests has worked cases of large and huge pages. test/large.stet tries 16,384 cores, two million spaces, a million entries of each size, an unmapping of 2^32 huge pages, and runs of eight million steps against a plain buffer.
