@@ -9,21 +9,21 @@ import ./store { Store, max_entries }
 type Few = Int where 1 <= it <= slot_count
 data Shape { sets: Few, ways: Few } where sets * ways <= slot_count
 
-// A small buffer's entries are the slots themselves, one set after another.
-type Layout = small(Shape) | large(Store)
+// If they fit, the entries are the slots themselves, one set after another.
+type Layout = in_slots(Shape) | in_store(Store)
 
 pub type Buffer { slots: Slots = Slots(), inserted: Int = 0, layout: Layout }
   claim match @layout {
-    :small(shape) => shape.has_each_in_its_set(@slots)
-    :large(store) => store.is_valid(@slots)
+    :in_slots(shape) => shape.has_each_in_its_set(@slots)
+    :in_store(store) => store.is_valid(@slots)
   }
 
 // Whether it has this translation, in a slot or in the store.
 pub spec fn Buffer.holds(self, key: u64, frame: Frame) -> Bool {
   match @layout {
-    :small(_) => key != empty_key
+    :in_slots(_) => key != empty_key
       and any slot in 0..slot_count { @slots.keys[slot] == key and @slots.frames[slot] == frame }
-    :large(store) => store.holds(key, frame)
+    :in_store(store) => store.holds(key, frame)
   }
 }
 
@@ -49,7 +49,9 @@ pub fn Buffer.new(sets: Size, ways: Size) -> Buffer {
   claim every key: u64 { result.lacks(key) }
 
   fits = sets * ways <= slot_count
-  Buffer { layout: if fits { :small(Shape { sets, ways }) } else { :large(Store(sets, ways)) } }
+  Buffer {
+    layout: if fits { :in_slots(Shape { sets, ways }) } else { :in_store(Store(sets, ways)) },
+  }
 }
 
 // Each use is a hit or a miss, so a hit needs no count of its own.
@@ -69,7 +71,7 @@ pub inline fn Buffer.try_guess(edit self, key: u64) -> Frame? {
   claim never allocates
 
   if @slots.try_guess(key) is some(frame) { return frame }
-  if edit @layout is :large(store) { return store.try_guess(key, edit @slots) }
+  if edit @layout is :in_store(store) { return store.try_guess(key, edit @slots) }
   none
 }
 
@@ -85,12 +87,12 @@ pub inline fn Buffer.look_up(edit self, key: u64) -> Frame? {
   claim never allocates
 
   match edit @layout {
-    :small(shape) => {
+    :in_slots(shape) => {
       slot = try @slots.find(key, shape.set_start(key), shape.ways)
       if @slots.is_out_of_ticks() { @slots.rewind() }
       @slots.use(slot)
     }
-    :large(store) => store.use(try store.find(key), edit @slots)
+    :in_store(store) => store.use(try store.find(key), edit @slots)
   }
 }
 
@@ -115,11 +117,11 @@ pub inline fn Buffer.insert(edit self, key: u64, frame: Frame) {
 
   @inserted += 1
   match edit @layout {
-    :small(shape) => {
+    :in_slots(shape) => {
       if @slots.is_out_of_ticks() { @slots.rewind() }
       @slots.put(@slots.oldest(shape.set_start(key), shape.ways), key, frame)
     }
-    :large(store) => store.insert(key, frame, edit @slots)
+    :in_store(store) => store.insert(key, frame, edit @slots)
   }
 }
 
@@ -134,8 +136,8 @@ pub simd fn Buffer.invalidate(edit self, tag: Tag, span: Span) {
 
   range = KeyRange(tag, span)
   match edit @layout {
-    :small(_) => @slots.clear_range(range)
-    :large(store) => store.remove_range(range, edit @slots)
+    :in_slots(_) => @slots.clear_range(range)
+    :in_store(store) => store.remove_range(range, edit @slots)
   }
 }
 
@@ -144,7 +146,7 @@ pub fn Buffer.flush(edit self) {
   claim every key: u64 { @lacks(key) }
 
   @slots.clear_all()
-  if edit @layout is :large(store) { store.clear() }
+  if edit @layout is :in_store(store) { store.clear() }
 }
 
 inline fn Shape.set_start(self, key: u64) -> Size { (page_of(key) & (@sets - 1)) * @ways }
