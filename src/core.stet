@@ -99,7 +99,7 @@ pub fn Core.switch_to(edit self, space: Space, edit holders: Holders) -> Switch 
 
   claim @interrupts_received() == (old self).interrupts_received()
 
-  is_out_of_tags = @tags.count == @last_tag and @tags.get(space) is none
+  is_out_of_tags = @tags.lowest_free() > @last_tag and @tags.get(space) is none
   backlog = replace(edit @backlog, Batch(@backlog.limit))
   work: Work = if is_out_of_tags {
     @flush(edit holders)  // This drops everything that the backlog would have.
@@ -238,7 +238,7 @@ pub spec fn Core.is_valid(self) -> Bool {
 // No entry has a tag that's free, so a tag's next owner starts with nothing.
 spec fn Core.has_clean_free_tags(self) -> Bool {
   every tag: Tag {
-    every page: Page { tag <= @tags.count or @buffers.lacks(tag, page) }
+    every page: Page { @tags.is_taken(tag) or @buffers.lacks(tag, page) }
   }
 }
 

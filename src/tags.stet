@@ -1,4 +1,5 @@
-// Which address space has each of one core's tags. They're handed out in order, from 1.
+// Which address space has each of one core's tags. A newcomer gets the lowest that's free.
+import bitset { BitSet }
 import ./addresses { Space, Tag, max_tag }
 import ./holders { Holders }
 
@@ -8,19 +9,30 @@ const few = 8
 type Count = Int where 0 <= it <= max_tag
 
 pub type Tags {
-  pub readonly count: Count = 0,
-  first_owners: [Space; few] = [Space(0); few],  // Those from count on are stale.
+  highest: Count = 0,                            // No tag above this has been handed out.
+  given_back: BitSet = BitSet(),                 // The free ones among the rest.
+  first_owners: [Space; few] = [Space(0); few],  // Those of free tags are stale.
   others: Map<Space, Tag> = Map(),
 }
-  claim every _, tag in @others { few < tag <= @count }
+  claim every tag: Int { not @given_back.has(tag) or 1 <= tag <= @highest }
+  claim every _, tag in @others { few < tag and @is_taken(tag) }
   claim every space, tag in @others {
     every other, other_tag in @others { other == space or other_tag != tag }
   }
+  // A space that comes back gets the lowest free tag, so a stale owner never hides a real one.
+  claim every at, space in @first_owners {
+    not @is_taken(at + 1)
+      or (not @others.has(space) and every earlier in 0..at { @first_owners[earlier] != space })
+  }
+
+pub inline fn Tags.is_taken(self, tag: Int) -> Bool {
+  1 <= tag <= @highest and not @given_back.has(tag)
+}
 
 pub spec fn Tags.tag_for(self, space: Space) -> Tag? {
-  claim if result is some(tag) { tag <= @count }
+  claim if result is some(tag) { @is_taken(tag) }
 
-  if @first_owners.find(space) is some(at) and at < @count { return at + 1 }
+  if @first_owners.find(space) is some(at) and @is_taken(at + 1) { return at + 1 }
   @others.get(space)
 }
 
@@ -33,7 +45,7 @@ pub proof fn Tags.have_one_owner_each(self) {
 }
 
 pub fn Tags.new() -> Tags {
-  claim result.count == 0
+  claim every tag: Int { not result.is_taken(tag) }
 
   Tags {}
 }
@@ -47,39 +59,68 @@ pub inline fn Tags.get(self, space: Space) -> Tag? {
     found = if @first_owners[at] == space { at } else { found }
   }
 
-  if found < min(@count, few) { return found + 1 }
-  if @count <= few { return none }
+  if found < few and @is_taken(found + 1) { return found + 1 }
+  if @highest <= few { return none }
   @others.get(space)
+}
+
+// It may be one more than the core has.
+pub inline fn Tags.lowest_free(self) -> Int {
+  claim result >= 1 and not @is_taken(result) and every tag in 1..result { @is_taken(tag) }
+
+  @given_back.first_from(1) else @highest + 1
 }
 
 pub fn Tags.add(edit self, space: Space) -> Tag {
   proved require @tag_for(space) is none
-  claim result == old @count + 1 and @count == result and @tag_for(space) == result
+  claim result == (old self).lowest_free() and @tag_for(space) == result
+  claim every tag: Int {
+    @is_taken(tag) == (tag == result or (old self).is_taken(tag))
+  }
+
   claim every other: Space {
     other == space or @tag_for(other) == (old self).tag_for(other)
   }
 
-  if @count < few { @first_owners[@count] = space } else { @others[space] = @count + 1 }
-  @count += 1
-  @count
+  tag = @lowest_free()
+  if tag <= few { @first_owners[tag - 1] = space } else { @others[space] = tag }
+  if tag > @highest { @highest = tag } else { @given_back.remove(tag) }
+  tag
+}
+
+// Frees the space's tag, and returns it.
+pub fn Tags.remove(edit self, space: Space) -> Tag {
+  claim result == (old self).tag_for(space) and @tag_for(space) is none
+  claim every tag: Int {
+    @is_taken(tag) == (tag != result and (old self).is_taken(tag))
+  }
+
+  claim every other: Space {
+    other == space or @tag_for(other) == (old self).tag_for(other)
+  }
+
+  tag = @get(space) else panic("only a space's holders give a tag back")
+  if tag > few { @others.swap_remove(space) }
+  @given_back.add(tag)
+  tag
 }
 
 // Frees every tag, and takes their core out of each owner's holders.
 pub fn Tags.clear(edit self, core: Size, edit holders: Holders) {
-  claim @count == 0
+  claim every tag: Int { not @is_taken(tag) }
   claim holders.differs_only_at(core, old holders)
   claim every space: Space {
     holders.has(space, core)
       == ((old holders).has(space, core) and (old self).tag_for(space) is none)
   }
 
-  for at, space in @first_owners.first_items(@count) {
+  for at, space in @first_owners.first_items(@highest) {
     invariant every held: Space {
       holders.has(held, core)
-        == ((old holders).has(held, core) and not @first_owners[..at].has(held))
+        == ((old holders).has(held, core) and not (@tag_for(held) is some(tag) and tag <= at))
     }
 
-    holders.remove(space, core)
+    if @is_taken(at + 1) { holders.remove(space, core) }
   }
 
   spec midway = holders
@@ -93,5 +134,6 @@ pub fn Tags.clear(edit self, core: Size, edit holders: Holders) {
   }
 
   @others.clear()
-  @count = 0
+  @given_back.clear()
+  @highest = 0
 }
