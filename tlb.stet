@@ -254,7 +254,8 @@ pub fn Machine.unmap(
     .add(space, Run { first, count, size })
 }
 
-// Unmaps every page, as when a process exits. Once that's completed, its Space can be reused.
+// Unmaps every page. Once that's completed, its Space can be reused. For an exit, retire is
+// cheaper.
 pub fn Machine.unmap_all(edit self, space: Space) {
   claim identical(@cores, old @cores) and @has_every_unmapping_of(old self)
   claim every page: Page { @is_unmapping(space, page) }
@@ -407,6 +408,16 @@ pub simd fn Machine.complete(edit self, core: Int, space: Space) -> ignorable Sh
   shootdown
 }
 
+// Ends a space that no core is running, as when a process exits. It needs no unmapping first, and
+// its number can be reused at once. Every core that has a tag for it gives that back, without being
+// interrupted, woken or flushed. Returns those cores, in order.
+pub fn Machine.retire(edit self, space: Space) -> ignorable List<Int> {
+  cores = @holders.of(space).list()
+  if cores.any(core => @cores[core].running == space) { panic("a running space can't be retired") }
+  for core in cores { @cores[core].retire(space, edit @holders) }
+  cores
+}
+
 pub fn Machine.has_core(self, core: Int) -> Bool { 0 <= core < @cores.size }
 
 // Returns the space that a core is running, or none if it's idle.
@@ -447,7 +458,7 @@ pub spec fn Machine.can_use_as(self, translation: Translation, size: PageSize) -
   0 <= core < @cores.size and @cores[core].can_use(space, page, Mapping { frame, size })
 }
 
-// Whether the core has run the space since its last full flush.
+// Whether the core has run the space since its last full flush, and since it was last retired.
 pub spec fn Machine.has_run(self, core: Int, space: Space) -> Bool {
   0 <= core < @cores.size and @cores[core].has_run(space)
 }
@@ -516,7 +527,7 @@ spec fn Machine.differs_only_at(self, core: Int, other: Machine) -> Bool {
     }
 }
 
-// A space's holders are exactly the cores that have run it since their last full flush.
+// A space's holders are exactly the cores that have a tag for it.
 spec fn are_in_step(cores: [Core], holders: Holders) -> Bool {
   every number, core in cores {
     core.number == number and core.is_valid() and core.is_listed_in(holders)

@@ -1,8 +1,9 @@
 // One core: its buffers, and which address space has each of its tags.
 //
-// A core hands its tags out in order, and takes them back only by a full flush, which starts a new
-// generation. So a tag has one owner between flushes, and recycling never involves another core.
-import ./addresses { Mapping, Page, PageSize, Space, Tag }
+// A core takes all of its tags back by a full flush, which starts a new generation, or one of them
+// when its space is retired. Either way the entries go with the tag, so a free tag has none, and
+// recycling never involves another core.
+import ./addresses { Mapping, Page, PageSize, Space, Span, Tag, page_count }
 import ./batch { Batch }
 import ./buffers { Buffers }
 import ./config { BufferShape, Config }
@@ -16,7 +17,8 @@ pub type Core {
   pub readonly running: Space? = none,  // None while the core is idle.
   pub readonly number: Size,
   last_tag: Tag,
-  tags: Tags = Tags(),        // Every space that has run here since the last full flush.
+  // Every space that has run here since the last full flush, unless it's retired.
+  tags: Tags = Tags(),
   backlog: Batch,             // The work that has been put off since the core went idle.
   tally: Counts = Counts {},  // All but the hits and misses.
 }
@@ -120,6 +122,13 @@ pub fn Core.go_idle(edit self) {
   @buffers.select(none)
 }
 
+// Gives the space's tag back. Its entries go now, or they'd keep places that live ones could use.
+pub fn Core.retire(edit self, space: Space, edit holders: Holders) {
+  tag = @tags.remove(space)
+  @buffers.invalidate(tag, Span { first: 0, count: page_count })
+  holders.remove(space, @number)
+}
+
 // An idle core can't use its entries, so the work can wait for the switch that wakes it.
 pub fn Core.put_off(edit self, batch: Batch) {
   require @running is none
@@ -140,7 +149,6 @@ pub inline fn Core.interrupt(edit self, batch: Batch, edit holders: Holders) {
   @apply(batch, edit holders)
 }
 
-// The core must hold every space that the batch lists.
 pub inline fn Core.apply(edit self, batch: Batch, edit holders: Holders) {
   proved require @is_valid(), @is_listed_in(holders)
   claim @is_valid() and @is_listed_in(holders) and holders.differs_only_at(@number, old holders)
@@ -161,7 +169,8 @@ pub inline fn Core.apply(edit self, batch: Batch, edit holders: Holders) {
           }
         }
 
-        tag = @tags.get(listed.space) else panic("only a space's holders are given its work")
+        // A backlog may list a space that has since been retired, and has no entries left.
+        tag = @tags.get(listed.space) else continue
         @buffers.invalidate(tag, listed.run.span())
       }
 
@@ -211,7 +220,7 @@ fn Core.flush(edit self, edit holders: Holders) {
 
 // The claims above are written in terms of these definitions, which are never compiled.
 
-// Whether it has run the space since its last full flush.
+// Whether it has run the space since its last full flush, and since the space was last retired.
 pub spec fn Core.has_run(self, space: Space) -> Bool { @tags.tag_for(space) is not none }
 
 // Whether an access could hit on it, now or once the core has woken and switched to the space.

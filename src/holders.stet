@@ -29,6 +29,17 @@ pub inline fn CoreSet.first_from(self, start: Size) -> Size? {
   @others.first_from(max(start, word_bits))
 }
 
+// Returns the cores in order.
+pub fn CoreSet.list(self) -> List<Int> {
+  var cores = List<Int>(), next = 0
+  while @first_from(next) is some(core) {
+    cores.push(core)
+    next = core + 1
+  }
+
+  cores
+}
+
 // A space that no core holds is left out, so this doesn't grow as spaces come and go.
 pub type Holders { cores: Map<Space, CoreSet> }
 

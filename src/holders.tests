@@ -8,7 +8,7 @@ test "a space is forgotten with its last holder" {
     next = core + 1
   }
 
-  expect visited == [3, 64, 200]
+  expect visited == [3, 64, 200] and holders.of(Space(1)).list() == visited
   for core in [3, 200, 64] { holders.remove(Space(1), core) }
   expect holders.cores.is_empty()
 }

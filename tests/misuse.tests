@@ -5,6 +5,7 @@ import tlb { BufferShape, Config, Machine, Mapping, PageSize, Space, page_count 
 
 type Mistake =
   | idle_access
+  | retiring_a_running_space
   | no_such_core
   | past_the_last_page
   | past_the_last_large_page
@@ -24,6 +25,7 @@ fn make(mistake: Mistake, excess: Int) {
   machine.switch_to(0, Space(1))
   match mistake {
     :idle_access => _ = machine.access(excess, 7, (_, _) => 70)
+    :retiring_a_running_space => _ = machine.retire(Space(excess))
     :no_such_core => _ = machine.complete(1 + excess, Space(1))
     :past_the_last_page => machine.unmap(Space(1), page_count - 1, 1 + excess)
     :past_the_last_large_page => machine.unmap(Space(1), page_count - 512, 1 + excess, :large)
