@@ -254,8 +254,7 @@ pub fn Machine.unmap(
     .add(space, Run { first, count, size })
 }
 
-// Unmaps every page. Once that's completed, its Space can be reused. For an exit, retire is
-// cheaper.
+// Unmaps every page. Once that's completed, its Space can be reused. An exit needs only retire.
 pub fn Machine.unmap_all(edit self, space: Space) {
   claim identical(@cores, old @cores) and @has_every_unmapping_of(old self)
   claim every page: Page { @is_unmapping(space, page) }

@@ -17,8 +17,7 @@ pub type Core {
   pub readonly running: Space? = none,  // None while the core is idle.
   pub readonly number: Size,
   last_tag: Tag,
-  // Every space that has run here since the last full flush, unless it's retired.
-  tags: Tags = Tags(),
+  tags: Tags = Tags(),        // The unretired spaces that have run here since the last full flush.
   backlog: Batch,             // The work that has been put off since the core went idle.
   tally: Counts = Counts {},  // All but the hits and misses.
 }

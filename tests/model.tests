@@ -4,7 +4,9 @@ import tlb {
   Access, BufferShape, Config, Counts, Interrupt, Machine, Mapping, PageSize, Shootdown, SizeCounts,
   SizedAccess, Space, Switch, Work, page_count,
 }
-import ./steps { LargerShape, Shape, Step, cores, long_run, run_at, sized_run, start_of }
+import ./steps {
+  LargerShape, Shape, Step, cores, long_run, retiring_run, run_at, sized_run, start_of,
+}
 
 data Entry { space: Space, first: Int, end: Int, set: Int, mapping: Mapping }
 data Unmapping { space: Space, first: Int, count: Int, size: PageSize }
@@ -18,7 +20,7 @@ data PlainCore {
   config: Config,
   shapes: [BufferShape; 3],  // For each size.
   running: Space? = none,
-  has_run: List<Space> = [],  // Since the last flush.
+  owners: List<Space?> = [],  // Of each tag that's been used since the last flush.
   entries: List<Entry> = [],  // The least recently used is first.
   backlog: List<Unmapping> = [],
   counts: Counts = Counts {},
@@ -56,7 +58,7 @@ fn PlainCore.access(edit self, space: Space, page: Int, mapped: Mapping?) -> Siz
 
 fn PlainCore.flush(edit self) -> Work {
   @entries.clear()
-  @has_run.retain(space => space == @running)
+  @owners = [@running]
   @counts.flushes += 1
   :flush
 }
@@ -76,10 +78,13 @@ fn PlainCore.forget(edit self, unmappings: [Unmapping]) -> Work {
 
 fn PlainCore.switch_to(edit self, space: Space) -> Switch {
   @running = space
-  @has_run.push_unique(space)
+  if not @owners.has(space) {
+    if @owners.find(none) is some(free) { @owners[free] = space } else { @owners.push(space) }
+  }
+
   backlog = replace(edit @backlog, [])
-  work = if @has_run.size > @config.tags { @flush() } else { @forget(backlog) }
-  position = @has_run.find(space) else panic("a flush keeps the running space")
+  work = if @owners.size > @config.tags { @flush() } else { @forget(backlog) }
+  position = @owners.find(space) else panic("a flush keeps the running space")
   Switch { tag: position + 1, generation: @counts.flushes, work }
 }
 
@@ -89,7 +94,7 @@ fn PlainMachine.complete(edit self, from: Int, space: Space) -> Shootdown {
   var shootdown = Shootdown {}
   for to in 0..@cores.size {
     edit core = @cores[to]
-    if batch.is_empty() or not core.has_run.has(space) { continue }
+    if batch.is_empty() or not core.owners.has(space) { continue }
     if core.running is none {
       core.backlog.extend(batch)
       core.counts.deferrals += 1
@@ -103,6 +108,19 @@ fn PlainMachine.complete(edit self, from: Int, space: Space) -> Shootdown {
   }
 
   shootdown
+}
+
+fn PlainMachine.retire(edit self, space: Space) -> List<Int> {
+  var holders = List<Int>()
+  for number in 0..@cores.size {
+    edit core = @cores[number]
+    position = core.owners.find(space) else continue
+    core.owners[position] = none
+    core.entries.retain(entry => entry.space != space)
+    holders.push(number)
+  }
+
+  holders
 }
 
 // Each method makes one call on both machines, and expects the same answer.
@@ -185,6 +203,14 @@ fn Pair.complete(edit self, core: Int, space: Space) {
   expect @machine.complete(core, space) == @plain.complete(core, space)
 }
 
+fn Pair.retire(edit self, space: Space) {
+  for core in 0..@plain.cores.size {
+    if @plain.cores[core].running == space { @go_idle(core) }
+  }
+
+  expect @machine.retire(space) == @plain.retire(space)
+}
+
 fn Pair.compare_cores(self) {
   for number, core in @plain.cores {
     expect @machine.counts(number) == core.counts and @machine.running(number) == core.running
@@ -206,6 +232,7 @@ fn compare(take pair: Pair, run: [Step]) {
       :access_sized(core, place, size) => pair.access_sized(core, place.page(), size)
       :unmap_sized(space, place, count, size) =>
         pair.unmap_around(Space(space), place.page(), count, size)
+      :retire(space) => pair.retire(Space(space))
     }
 
     pair.compare_cores()
@@ -227,6 +254,15 @@ test "it agrees with the plain version over a long run of all three sizes" (
   seed: u64,
 ) {
   compare(Pair(shape.config(), (large.buffer(), huge.buffer())), sized_run(seed))
+}
+
+test "it agrees with the plain version over a long run that retires spaces" (
+  shape: Shape,
+  large: LargerShape,
+  huge: LargerShape,
+  seed: u64,
+) {
+  compare(Pair(shape.config(), (large.buffer(), huge.buffer())), retiring_run(seed))
 }
 
 // Sets and ways.
@@ -296,7 +332,7 @@ test "it agrees with the plain version once many hot pages have made a buffer go
 
 // Each size has more mappings than most buffers have entries, in three regions that overlap a
 // little.
-fn compare_sizes_under_pressure(take pair: Pair, edit rng: Rng) {
+fn compare_sizes_under_pressure(take pair: Pair, edit rng: Rng, retires: Bool = false) {
   pool = List.filled_by(60 + rng.below(400), _ => {
     size = PageSize.all[rng.below(3)]
     number = rng.below(150) + if size == :small { 0 } else { rng.below(2) * 512 }
@@ -316,6 +352,7 @@ fn compare_sizes_under_pressure(take pair: Pair, edit rng: Rng) {
       16..=40 => pair.unmap_around(space, page, rng.below(3), PageSize.all[rng.below(3)])
       41..=80 => pair.complete(0, space)
       81..=120 => pair.access(0, page)
+      121..=123 if retires => pair.retire(space)
       else => pair.access_sized(0, page, size)
     }
 
@@ -346,8 +383,24 @@ test "it agrees with the plain version once a buffer of larger entries has gone 
   }
 }
 
-test "it agrees with the plain version on many cores, tags and spaces" (seed: u64) {
+test "it agrees with the plain version as spaces are retired from buffers of real sizes" (
+  seed: u64,
+) {
   var rng = random.new(seed)
+  shapes = real_shapes.map(((sets, ways)) => BufferShape { sets, ways })
+  for _ in 0..2 {
+    [small, large, huge] = rng.sample(shapes, 3) else panic("there are more than three shapes")
+    pair = one_core(small.sets, small.ways, (large, huge))
+    compare_sizes_under_pressure(pair, edit rng, retires: true)
+  }
+
+  var direct = one_core(1, 80)
+  direct.switch_to(0, Space(0))
+  for time in 0..1200 { direct.access(0, time % 80) }
+  compare_sizes_under_pressure(direct, edit rng, retires: true)
+}
+
+fn compare_on_many(edit rng: Rng, retires: Bool) {
   for (core_count, tags, space_count) in [(130, 2, 4), (64, 8, 10), (5, 9, 12), (2, 40, 60)] {
     var pair = Pair(Config { cores: core_count, tags })
     names = List.filled_by(space_count, at => Space(if at == 0 { 0 } else { rng.next() }))
@@ -360,12 +413,18 @@ test "it agrees with the plain version on many cores, tags and spaces" (seed: u6
         31..=200 => pair.switch_to(core, space)
         201..=240 => pair.unmap(space, rng.below(4), rng.below(3))
         241..=280 => pair.complete(core, space)
+        281..=320 if retires => pair.retire(space)
         else => pair.access(core, rng.below(4))
       }
     }
 
     pair.compare_cores()
   }
+}
+
+test "it agrees with the plain version on many cores, tags and spaces" (seed: u64) {
+  var rng = random.new(seed)
+  for retires in [false, true] { compare_on_many(edit rng, retires) }
 }
 
 // The buffer's own clock has 16 bits. It runs out on a hit, a miss or a fault, depending on the

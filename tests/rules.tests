@@ -1,9 +1,10 @@
-// Checks rules 1 to 5 and 7 in NOTES.md as a simulator would, knowing nothing of how the machine
-// chooses its work. So a mistake that the plain version shares is still caught here.
+// Checks rules 1 to 5 and 7 to 9 in NOTES.md as a simulator would, knowing nothing of how the
+// machine chooses its work. So a mistake that the plain version shares is still caught here.
 import random { Rng }
 import tlb { Config, Machine, Mapping, PageSize, Space, Work, page_count }
 import ./steps {
-  LargerShape, Place, Shape, Step, cores, long_run, pages, run_at, sized_run, spaces, start_of,
+  LargerShape, Place, Shape, Step, cores, long_run, pages, retiring_run, run_at, sized_run, spaces,
+  start_of,
 }
 
 type Standing = mapped | being_unmapped | gone
@@ -14,6 +15,7 @@ type Observer {
   walks: List<Translation> = [],  // Each walk returns a new frame, which is its position here.
   has_run: List<Set<Space>> = List.filled(cores, Set<Space>()),  // Since the last reported flush.
   reported: List<Int> = List.filled(cores, 0),  // The interrupts to each core.
+  has_put_off: List<Bool> = List.filled(cores, false),  // Since the core's last switch.
   places: List<Place> = [],  // Where a probe looks for larger entries.
 }
 
@@ -34,12 +36,50 @@ fn Observer.follow(edit self, step: Step) {
       @machine.unmap(Space(space), first, count, size)
       @note_unmapping(Space(space), first, count * size.pages)
     }
+    :retire(space) => @retire(Space(space))
   }
 }
 
 fn Observer.switch_to(edit self, core: Int, space: Space) {
-  @note_work(core, @machine.switch_to(core, space).work)
+  work = @machine.switch_to(core, space).work
+  if work == :flush and not @has_put_off[core] {
+    expect not @has_run[core].has(space) and @has_run[core].size == @machine.config.tags  // Rule 9
+  }
+
+  @note_work(core, work)
   @has_run[core].add(space)
+  @has_put_off[core] = false
+}
+
+fn Observer.retire(edit self, space: Space) {
+  for core in 0..cores {
+    if @machine.running(core) == space { @machine.go_idle(core) }
+  }
+
+  before = copy self
+  holders = @machine.retire(space)
+  for core in 0..cores {
+    expect holders.has(core) == @has_run[core].has(space)
+    @has_run[core].swap_remove(space)
+
+    // Rule 8
+    expect @machine.counts(core) == before.machine.counts(core)
+    expect @machine.running(core) == before.machine.running(core)
+    for other in @has_run[core] { expect @hits(core, other) == before.hits(core, other) }
+  }
+
+  for edit walk in @walks {
+    if walk.space == space { walk.standing = :gone }
+  }
+}
+
+// What the core would hit on, of all that the space has ever loaded.
+fn Observer.hits(self, core: Int, space: Space) -> List<Mapping?> {
+  var trial = copy @machine
+  trial.switch_to(core, space)
+  @walks
+    .filter(walk => walk.space == space)
+    .map(walk => trial.access_sized(core, walk.first, (_, _) => none).mapping())
 }
 
 fn Observer.unmap(edit self, space: Space, first: Int, count: Int) {
@@ -103,6 +143,7 @@ fn Observer.complete(edit self, core: Int, space: Space) {
     @note_work(sent.to, sent.work)
   }
 
+  for idle in shootdown.deferred { @has_put_off[idle] = true }
   for edit walk in @walks {
     if walk.space == space and walk.standing == :being_unmapped { walk.standing = :gone }
   }
@@ -126,7 +167,7 @@ fn check_rules(take machine: Machine, run: [Step]) {
   for step in run {
     observer.follow(step)
     if step is :access_sized(_, place, _) { observer.places.push_unique(place) }
-    if step is :complete(_, _) { observer.probe() }
+    if step is :complete(_, _) | :retire(_) { observer.probe() }
   }
 
   observer.probe()
@@ -145,6 +186,15 @@ test "the rules hold over a long run of all three sizes" (
   seed: u64,
 ) {
   check_rules(Machine(shape.config(), large.buffer(), huge.buffer()), sized_run(seed))
+}
+
+test "the rules hold over a long run that retires spaces" (
+  shape: Shape,
+  large: LargerShape,
+  huge: LargerShape,
+  seed: u64,
+) {
+  check_rules(Machine(shape.config(), large.buffer(), huge.buffer()), retiring_run(seed))
 }
 
 // More than a large buffer has slots, so that some entries are only in its store, and some are in
@@ -194,6 +244,8 @@ test "the rules hold in large buffers, whether they make copies or go direct" (s
     }
 
     observer.run_crowded(edit rng)
+    observer.retire(Space(0))
+    observer.probe_span(Space(0), 0, crowded_pages)
   }
 }
 
@@ -225,6 +277,22 @@ test "the rules hold in every run of six steps in a small world" {
   set_time_limit(120s)
   config = Config { cores, sets: 1, ways: 2, tags: each(1, 2), max_invalidations: each(0, 1) }
   Observer { machine: Machine(config) }.explore(small_world, 6)
+}
+
+test "the rules hold in every run of six steps in which a space is retired" {
+  set_time_limit(120s)
+  world: List<Step> = [
+    :switch_to(1, 0),
+    :switch_to(1, 1),
+    :go_idle(1),
+    :access(1, 0),
+    :unmap(0, 0, 1),
+    :complete(0, 0),
+    :retire(0),
+  ]
+
+  config = Config { cores, sets: 1, ways: 2, tags: each(1, 2), max_invalidations: each(0, 1) }
+  Observer { machine: Machine(config) }.explore(world, 6)
 }
 
 test "the rules hold in every run of six steps in which a larger page is split" {

@@ -38,6 +38,7 @@ pub type Step =
   | complete(CoreNumber, SpaceNumber)
   | access_sized(CoreNumber, Place, PageSize)  // The size that a walk would find.
   | unmap_sized(SpaceNumber, Place, PageNumber, PageSize)
+  | retire(SpaceNumber)  // The cores that are running it go idle first.
 
 pub data Shape { set_bits: Few, ways: Few, tags: Few, max_invalidations: PageNumber }
 
@@ -82,4 +83,15 @@ pub fn sized_run(seed: u64) -> List<Step> {
       else => step
     }
   })
+}
+
+// A run of all three sizes, in which spaces are retired and their numbers used again.
+pub fn retiring_run(seed: u64) -> List<Step> {
+  var rng = random.new(seed +% 1), run = List<Step>()
+  for step in sized_run(seed) {
+    run.push(step)
+    if rng.below(25) == 0 { run.push(:retire(rng.below(spaces))) }
+  }
+
+  run
 }
