@@ -13,7 +13,11 @@ fn time(name: Str, calls: Int, step: fn(Int) -> Int) {
   var checksum = 0
   start = Clock.monotonic()
   for call in 0..calls { checksum += step(call) }
-  nanoseconds = (Clock.monotonic() - start).float_seconds() * 1e9 / F64(calls)
+  report(name, calls, Clock.monotonic() - start, checksum)
+}
+
+fn report(name: Str, calls: Int, spent: Duration, checksum: Int) {
+  nanoseconds = spent.float_seconds() * 1e9 / F64(calls)
   Console.print("{name.pad_end(44)} {nanoseconds.to_fixed(1).pad_start(8)} ns  ({checksum})")
 }
 
@@ -86,6 +90,40 @@ fn time_shootdowns(cores: Size, holders: Int) {
   })
 }
 
+// Each job has loaded four pages on every core, beside a server that has loaded many. Jobs exit a
+// hundred at a time, so that the clock can leave their lives out.
+fn time_retirements(cores: Size, sets: Size, ways: Size, server_pages: Int) {
+  jobs = 100
+  rounds = 1 + 100_000 / (cores * sets)
+  var machine = busy_machine(Config { cores, sets, ways, tags: jobs + 1 }), spent = 0s
+  for core in 0..cores {
+    for page in 0..server_pages { _ = machine.access(core, page, (_, _) => 0) }
+  }
+
+  var checksum = 0
+  for _ in 0..rounds {
+    for core in 0..cores {
+      for job in 1..=jobs {
+        machine.switch_to(core, Space(job))
+        for page in 4 * job..4 * job + 4 { _ = machine.access(core, page, (_, _) => 0) }
+      }
+
+      machine.switch_to(core, Space(0))
+    }
+
+    start = Clock.monotonic()
+    for job in 1..=jobs { checksum += machine.retire(Space(job)).size }
+    spent += Clock.monotonic() - start
+  }
+
+  report(
+    "retire, {cores} cores, {sets} x {ways}, {server_pages} kept",
+    rounds * jobs,
+    spent,
+    checksum,
+  )
+}
+
 fn main() {
   for (sets, ways) in [(16, 4), (1, 64), (128, 12), (8, 8), (1, 1024), (4096, 4)] {
     time_accesses(sets, ways, sets * ways)  // Hits
@@ -101,4 +139,8 @@ fn main() {
 
   for spaces in [8, 1_000_000] { time_switches(spaces) }
   for (cores, holders) in [(4, 4), (4096, 4), (4096, 4096)] { time_shootdowns(cores, holders) }
+  for cores in [1, 4, 4096] { time_retirements(cores, 16, 4, 64) }
+  for (sets, ways, kept) in [(128, 12, 1536), (65_536, 16, 1536), (65_536, 16, 1 << 20)] {
+    time_retirements(1, sets, ways, kept)
+  }
 }
