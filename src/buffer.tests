@@ -52,3 +52,20 @@ test "a span that crosses a round number drops the pages on both sides" {
     expect (buffer.look_up(key_of(1, page)) is none) == span.has(page)
   }
 }
+
+test "a tag's entries are all dropped, whether the buffer is nearly empty or full" {
+  (sets, ways) = each((64, 4), (4, 64))
+  count = each(1, 2, 8, 9, 32, 33, 128)
+  var buffer = Buffer(sets, ways)
+  for page in 0..count {
+    for tag in [1, 2] { buffer.insert(key_of(tag, page), 7) }
+  }
+
+  dropped = each(1, 2)
+  buffer.invalidate(dropped, Span { first: 0, count: page_count })
+  for page in 0..count {
+    for tag in [1, 2] {
+      expect (buffer.look_up(key_of(tag, page)) is none) == (tag == dropped)
+    }
+  }
+}

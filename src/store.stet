@@ -229,6 +229,11 @@ pub inline fn Store.remove_range(edit self, range: KeyRange, edit slots: Slots) 
 
       if @find(key) is some(way) { @remove(way, edit slots) }
     }
+  } else if @is_sparse() {
+    for position in 0..@filled {
+      key = @entries[position].key
+      if range.has(key) and @find(key) is some(way) { @remove(way, edit slots) }
+    }
   } else {
     for way in 0..@sets * @ways {
       invariant @is_valid(slots) and @positions.size == old @positions.size
@@ -398,6 +403,10 @@ fn Store.remove(edit self, way: Way, edit slots: Slots) {
   entry.key = empty_key  // A guess may still lead here.
   @marks[way] = vacant
 }
+
+// Whether searching for every entry costs less than a pass over the ways. It takes about as long to
+// search a group as to pass four ways.
+fn Store.is_sparse(self) -> Bool { @filled * @ways.ceil_div(group) <= @sets * @ways / 4 }
 
 inline fn Store.entry(self, way: Way) -> edit Entry { @entries[@positions[way]] }
 
