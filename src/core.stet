@@ -100,7 +100,7 @@ pub fn Core.switch_to(edit self, space: Space, edit holders: Holders) -> Switch 
 
   claim @interrupts_received() == (old self).interrupts_received()
 
-  is_out_of_tags = @tags.lowest_free() > @last_tag and @tags.get(space) is none
+  is_out_of_tags = @tags.lowest_free > @last_tag and @tags.get(space) is none
   backlog = replace(edit @backlog, Batch(@backlog.limit))
   work: Work = if is_out_of_tags {
     @flush(edit holders)  // This drops everything that the backlog would have.

@@ -9,12 +9,15 @@ const few = 8
 type Count = Int where 0 <= it <= max_tag
 
 pub type Tags {
+  pub readonly lowest_free: Size = 1,            // It may be one more than the core has.
   highest: Count = 0,                            // No tag above this has been handed out.
   given_back: BitSet = BitSet(),                 // The free ones among the rest.
   first_owners: [Space; few] = [Space(0); few],  // Those of free tags are stale.
   others: Map<Space, Tag> = Map(),
 }
   claim every tag: Int { not @given_back.has(tag) or 1 <= tag <= @highest }
+  claim 1 <= @lowest_free <= @highest + 1 and not @is_taken(@lowest_free)
+  claim every tag in 1..@lowest_free { @is_taken(tag) }
   claim every _, tag in @others { few < tag and @is_taken(tag) }
   claim every space, tag in @others {
     every other, other_tag in @others { other == space or other_tag != tag }
@@ -64,16 +67,9 @@ pub inline fn Tags.get(self, space: Space) -> Tag? {
   @others.get(space)
 }
 
-// It may be one more than the core has.
-pub inline fn Tags.lowest_free(self) -> Int {
-  claim result >= 1 and not @is_taken(result) and every tag in 1..result { @is_taken(tag) }
-
-  @given_back.first_from(1) else @highest + 1
-}
-
 pub fn Tags.add(edit self, space: Space) -> Tag {
   proved require @tag_for(space) is none
-  claim result == (old self).lowest_free() and @tag_for(space) == result
+  claim result == old @lowest_free and @tag_for(space) == result
   claim every tag: Int {
     @is_taken(tag) == (tag == result or (old self).is_taken(tag))
   }
@@ -82,9 +78,16 @@ pub fn Tags.add(edit self, space: Space) -> Tag {
     other == space or @tag_for(other) == (old self).tag_for(other)
   }
 
-  tag = @lowest_free()
+  tag = @lowest_free
   if tag <= few { @first_owners[tag - 1] = space } else { @others[space] = tag }
-  if tag > @highest { @highest = tag } else { @given_back.remove(tag) }
+  if tag > @highest {
+    @highest = tag
+    @lowest_free = tag + 1
+  } else {
+    @given_back.remove(tag)
+    @lowest_free = @given_back.first_from(tag) else @highest + 1
+  }
+
   tag
 }
 
@@ -102,6 +105,7 @@ pub fn Tags.remove(edit self, space: Space) -> Tag {
   tag = @get(space) else panic("only a space's holders give a tag back")
   if tag > few { @others.swap_remove(space) }
   @given_back.add(tag)
+  @lowest_free = min(@lowest_free, tag)
   tag
 }
 
@@ -136,4 +140,5 @@ pub fn Tags.clear(edit self, core: Size, edit holders: Holders) {
   @others.clear()
   @given_back.clear()
   @highest = 0
+  @lowest_free = 1
 }
