@@ -20,9 +20,9 @@ pub type Simulator {
   machine: Machine,
   page_table: Map<Region, Frame> = Map(),  // Its mappings may overlap.
   open: List<Unmapping> = [],  // The unmappings that haven't been completed.
-  lingering: Set<Entry> = Set(),  // Gone from the table, with no unmapping completed since.
+  lingering: Set<Entry> = Set(),  // Gone from the table, and not unmapped or retired since.
   running: Map<Int, Space> = Map(),  // The busy cores.
-  has_run: Set<(Int, Space)> = Set(),  // Since each core's last reported flush.
+  has_run: Set<(Int, Space)> = Set(),  // Since the core's last flush and the space's retirement.
 }
   claim every used: Translation {
     every size: PageSize {
@@ -153,6 +153,22 @@ pub fn Simulator.complete(edit self, core: Int, space: Space) -> Shootdown {
     ((runner, ran)) => @running.get(runner) == ran or not did_flush(shootdown, core, runner)
   )
   shootdown
+}
+
+pub fn Simulator.retire(edit self, space: Space) -> List<Int> {
+  // Rules 2 and 3: none of its old translations lingers, and no core counts as having run it.
+  claim every entry in @lingering { entry.region.space != space }
+  claim every core: Int { not @has_run.has((core, space)) }
+
+  cores = @machine.retire(space)
+  spec before = @lingering
+  @lingering.retain(entry => entry.region.space != space)
+  prove every entry: Entry {
+    @lingering.has(entry) == (before.has(entry) and entry.region.space != space)
+  }
+
+  @has_run.retain(((_, ran)) => ran != space)
+  cores
 }
 
 // Whether the space's mapping of this size around the page has this frame, or lingers with it.

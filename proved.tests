@@ -50,3 +50,16 @@ test "a larger translation lingers until any one of its pages is unmapped" {
   simulator.switch_to(2, editor)
   for core in 0..3 { expect simulator.access_sized(core, 7) == :fault }
 }
+
+test "a retired space's old translations don't linger, though nothing was unmapped" {
+  editor = Space(1)
+  var simulator = Simulator(Config { cores: 2 }, shape, shape)
+  simulator.set_mapping(editor, 7, :small, 70)
+  simulator.switch_to(1, editor)
+  expect simulator.access(1, 7) == :miss(70)
+  simulator.go_idle(1)
+  simulator.set_mapping(editor, 7, :small, 71)
+  expect simulator.retire(editor) == [1] and simulator.lingering.is_empty()
+  simulator.switch_to(1, editor)
+  expect simulator.access(1, 7) == :miss(71)
+}

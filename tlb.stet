@@ -9,7 +9,7 @@ import ./src/addresses { Run }
 import ./src/batch { Batch }
 import ./src/config as configs
 import ./src/core { Core }
-import ./src/holders { Holders }
+import ./src/holders { Holders, is_ascending }
 import ./src/reports
 
 pub type Config = configs.Config
@@ -39,6 +39,7 @@ pub type Machine {
   batches: Map<Space, Batch> = Map(),  // The unmappings that haven't been completed.
 }
   claim are_in_step(@cores, @holders)
+  claim every core in @cores { core.last_tag == @config.tags }
   claim every _, batch in @batches { batch.limit == @config.max_invalidations }
   claim every method { @config == old @config and @cores.size == old @cores.size }
   // Nothing but `complete` interrupts a core.
@@ -82,6 +83,24 @@ pub fn Machine.switch_to(edit self, core: Int, space: Space) -> ignorable Switch
   claim every other: Space {
     @has_run(core, other)
       == (other == space or ((old self).has_run(core, other) and result.work != :flush))
+  }
+
+  // It flushes for want of a tag only when none is free.
+  claim if result.work == :flush and not (old self).has_put_off_a_flush(core) {
+    not (old self).has_run(core, space)
+      and every tag in 1..=@config.tags { not (old self).is_free(core, tag) }
+  }
+
+  // Without a flush, a space keeps its tag, and a newcomer gets the lowest free one.
+  claim @tag_for(core, space) == result.tag
+  claim if result.work != :flush and (old self).has_run(core, space) {
+    (old self).tag_for(core, space) == result.tag
+  }
+
+  claim if result.work != :flush and not (old self).has_run(core, space) {
+    result.tag <= @config.tags
+      and (old self).is_free(core, result.tag)
+      and every tag in 1..result.tag { not (old self).is_free(core, tag) }
   }
 
   @cores[core].switch_to(space, edit @holders)
@@ -411,9 +430,47 @@ pub simd fn Machine.complete(edit self, core: Int, space: Space) -> ignorable Sh
 // its number can be reused at once. Every core that has a tag for it gives that back, without being
 // interrupted, woken or flushed. Returns those cores, in order.
 pub fn Machine.retire(edit self, space: Space) -> ignorable List<Int> {
+  claim is_ascending(result)
+  claim every core: Int { result.has(core) == (old self).has_run(core, space) }
+
+  // The space loses every tag and entry, and no other space loses any.
+  claim every core in 0..@cores.size {
+    every other: Space {
+      @tag_for(core, other) == if other == space { none } else { (old self).tag_for(core, other) }
+    }
+  }
+
+  claim every used: Translation {
+    every size: PageSize {
+      @can_use_as(used, size) == (used.space != space and (old self).can_use_as(used, size))
+    }
+  }
+
+  // No core was running it, and none is woken. Open batches stay open.
+  claim every core in 0..@cores.size {
+    @running(core) == (old self).running(core) and @running(core) != space
+  }
+
+  claim identical(@batches, old @batches)
+
+  // No core is interrupted or flushed, or does any other work that's counted.
+  claim every core in 0..@cores.size { @counts(core) == (old self).counts(core) }
+
   cores = @holders.of(space).list()
   if cores.any(core => @cores[core].running == space) { panic("a running space can't be retired") }
-  for core in cores { @cores[core].retire(space, edit @holders) }
+  for at, core in cores {
+    invariant are_in_step(@cores, @holders) and @cores.size == old @cores.size
+    invariant every other, now in @cores {
+      if cores[..at].has(other) {
+        now.has_retired(space, (old @cores)[other])
+      } else {
+        identical(now, (old @cores)[other])
+      }
+    }
+
+    @cores[core].retire(space, edit @holders)
+  }
+
   cores
 }
 
@@ -460,6 +517,21 @@ pub spec fn Machine.can_use_as(self, translation: Translation, size: PageSize) -
 // Whether the core has run the space since its last full flush, and since it was last retired.
 pub spec fn Machine.has_run(self, core: Int, space: Space) -> Bool {
   0 <= core < @cores.size and @cores[core].has_run(space)
+}
+
+// The space's tag on the core, which it has exactly when has_run says so.
+pub spec fn Machine.tag_for(self, core: Int, space: Space) -> Tag? {
+  if 0 <= core < @cores.size { @cores[core].tag_for(space) } else { none }
+}
+
+// Whether no space has this tag on the core.
+pub spec fn Machine.is_free(self, core: Int, tag: Int) -> Bool {
+  0 <= core < @cores.size and @cores[core].is_free(tag)
+}
+
+// Whether the core is idle, and its backlog has become a flush.
+pub spec fn Machine.has_put_off_a_flush(self, core: Int) -> Bool {
+  0 <= core < @cores.size and @cores[core].has_put_off_a_flush()
 }
 
 // Whether completing the space's batch would drop the page.

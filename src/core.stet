@@ -16,7 +16,7 @@ pub type Core {
   buffers: Buffers,
   pub readonly running: Space? = none,  // None while the core is idle.
   pub readonly number: Size,
-  last_tag: Tag,
+  pub readonly last_tag: Tag,
   tags: Tags = Tags(),        // The unretired spaces that have run here since the last full flush.
   backlog: Batch,             // The work that has been put off since the core went idle.
   tally: Counts = Counts {},  // All but the hits and misses.
@@ -25,7 +25,7 @@ pub type Core {
 pub fn Core.new(number: Size, config: Config, large: BufferShape, huge: BufferShape) -> Core {
   claim result.is_valid() and result.number == number and result.running is none
   claim every space: Space { not result.has_run(space) }
-  claim result.interrupts_received() == 0
+  claim result.interrupts_received() == 0 and result.last_tag == config.tags
 
   Core {
     buffers: Buffers(BufferShape { sets: config.sets, ways: config.ways }, large, huge),
@@ -100,6 +100,9 @@ pub fn Core.switch_to(edit self, space: Space, edit holders: Holders) -> Switch 
 
   claim @interrupts_received() == (old self).interrupts_received()
 
+  claim @tag_for(space) == result.tag and (old self).may_choose(space, result)
+
+  prove every tag in 1..@tags.lowest_free { not @is_free(tag) } by { @tags.has_an_owner_for(tag) }
   is_out_of_tags = @tags.lowest_free > @last_tag and @tags.get(space) is none
   backlog = replace(edit @backlog, Batch(@backlog.limit))
   work: Work = if is_out_of_tags {
@@ -123,6 +126,11 @@ pub fn Core.go_idle(edit self) {
 
 // Gives the space's tag back. Its entries go now, or they'd keep places that live ones could use.
 pub fn Core.retire(edit self, space: Space, edit holders: Holders) {
+  proved require @is_valid(), @is_listed_in(holders), @running != space
+  claim @is_valid() and @is_listed_in(holders) and holders.differs_only_at(@number, old holders)
+  claim @has_retired(space, old self)
+
+  proof @tags.have_one_owner_each()
   tag = @tags.remove(space)
   @buffers.invalidate(tag, Span { first: 0, count: page_count })
   holders.remove(space, @number)
@@ -193,6 +201,9 @@ fn Core.run(edit self, space: Space, edit holders: Holders) -> Tag {
     @has_run(other) == (other == space or (old self).has_run(other))
   }
 
+  claim @tag_for(space) == result
+    and result == ((old self).tag_for(space) else old @tags.lowest_free)
+
   tag = @tags.get(space) else {
     holders.add(space, @number)
     @tags.add(space)
@@ -221,6 +232,14 @@ fn Core.flush(edit self, edit holders: Holders) {
 
 // Whether it has run the space since its last full flush, and since the space was last retired.
 pub spec fn Core.has_run(self, space: Space) -> Bool { @tags.tag_for(space) is not none }
+
+pub spec fn Core.tag_for(self, space: Space) -> Tag? { @tags.tag_for(space) }
+
+pub spec fn Core.is_free(self, tag: Int) -> Bool {
+  every space: Space { @tag_for(space) != tag }
+}
+
+pub spec fn Core.has_put_off_a_flush(self) -> Bool { @backlog.work == :flush }
 
 // Whether an access could hit on it, now or once the core has woken and switched to the space.
 pub spec fn Core.can_use(self, space: Space, page: Page, mapping: Mapping) -> Bool {
@@ -312,6 +331,35 @@ pub spec fn Core.has_answered(
       }
     }
   }
+}
+
+// Whether a switch to the space may give this tag and this work.
+pub spec fn Core.may_choose(self, space: Space, switch: Switch) -> Bool {
+  if switch.work == :flush {
+    @has_put_off_a_flush()
+      or (not @has_run(space) and every tag in 1..=@last_tag { not @is_free(tag) })
+  } else if @has_run(space) {
+    @tag_for(space) == switch.tag
+  } else {
+    switch.tag <= @last_tag
+      and @is_free(switch.tag)
+      and every tag in 1..switch.tag { not @is_free(tag) }
+  }
+}
+
+// Whether it's the other core, without the space's tag and entries.
+pub spec fn Core.has_retired(self, space: Space, other: Core) -> Bool {
+  identical(self, Core { ..other, buffers: @buffers, tags: @tags })
+    and (every ran: Space {
+      @tag_for(ran) == if ran == space { none } else { other.tag_for(ran) }
+    })
+    and every used: Space {
+      every page: Page {
+        every mapping: Mapping {
+          @can_use(used, page, mapping) == (used != space and other.can_use(used, page, mapping))
+        }
+      }
+    }
 }
 
 // An access changes nothing but the buffers and its own counts.

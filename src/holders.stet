@@ -31,13 +31,24 @@ pub inline fn CoreSet.first_from(self, start: Size) -> Size? {
 
 // Returns the cores in order.
 pub fn CoreSet.list(self) -> List<Int> {
+  claim is_ascending(result) and every core: Int { result.has(core) == @has(core) }
+
   var cores = List<Int>(), next = 0
   while @first_from(next) is some(core) {
+    invariant every other: Int { cores.has(other) == (other < next and @has(other)) }
+    invariant is_ascending(cores)
+
     cores.push(core)
     next = core + 1
   }
 
   cores
+}
+
+pub spec fn is_ascending(cores: [Int]) -> Bool {
+  every at, core in cores {
+    every earlier in 0..at { cores[earlier] < core }
+  }
 }
 
 // A space that no core holds is left out, so this doesn't grow as spaces come and go.

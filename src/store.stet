@@ -231,6 +231,23 @@ pub inline fn Store.remove_range(edit self, range: KeyRange, edit slots: Slots) 
     }
   } else if @is_sparse() {
     for position in 0..@filled {
+      invariant @is_valid(slots) and @filled == old @filled
+      invariant every key: u64 {
+        every frame: Frame {
+          if @holds(key, frame) { (old self).holds(key, frame) }
+        }
+      }
+
+      invariant every key: u64 {
+        every frame: Frame {
+          if (old self).holds(key, frame) and not range.has(key) { @holds(key, frame) }
+        }
+      }
+
+      invariant every done, entry in @entries {
+        done >= position or entry.key == empty_key or not range.has(entry.key)
+      }
+
       key = @entries[position].key
       if range.has(key) and @find(key) is some(way) { @remove(way, edit slots) }
     }

@@ -22,6 +22,9 @@ pub type Tags {
   claim every space, tag in @others {
     every other, other_tag in @others { other == space or other_tag != tag }
   }
+  claim every tag in few + 1..=@highest {
+    @given_back.has(tag) or any _, other_tag in @others { other_tag == tag }
+  }
   // A space that comes back gets the lowest free tag, so a stale owner never hides a real one.
   claim every at, space in @first_owners {
     not @is_taken(at + 1)
@@ -45,6 +48,15 @@ pub proof fn Tags.have_one_owner_each(self) {
       if @tag_for(space) is not none and @tag_for(space) == @tag_for(other) { space == other }
     }
   }
+}
+
+// So no tag is lost.
+pub proof fn Tags.has_an_owner_for(self, tag: Int) {
+  claim if @is_taken(tag) {
+    any space: Space { @tag_for(space) == tag }
+  }
+
+  prove if @is_taken(tag) and tag <= few { @tag_for(@first_owners[tag - 1]) == tag }
 }
 
 pub fn Tags.new() -> Tags {
