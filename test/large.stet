@@ -21,7 +21,10 @@ fn many_cores() {
   for core in 0..cores {
     machine.switch_to(core, Space(1))
     insist(machine.access(core, 7, (_, _) => none) == :fault, "the old translation is gone")
+    machine.go_idle(core)
   }
+
+  insist(machine.retire(Space(1)) == List.filled_by(cores, core => core), "every core is listed")
 }
 
 fn many_spaces() {
@@ -33,6 +36,47 @@ fn many_spaces() {
     insist(machine.access(0, tag, (_, _) => 70) == :miss(70), "a recycled tag starts empty")
     machine.unmap(Space(space), 0)
     machine.complete(0, Space(space))
+  }
+}
+
+// Every tag is in use, and each newcomer takes that of a space that has just been retired.
+fn many_retirements() {
+  tags = 4095
+  var machine = Machine(Config { cores: 1, sets: 16, ways: 4, tags }), rng = random.new(1)
+  var owners = List.filled_by(tags, at => Space(at))
+  for space in owners { machine.switch_to(0, space) }
+  for number in tags..2_000_000 {
+    at = rng.below(if number % 2 == 0 { tags } else { 12 })
+    machine.go_idle(0)
+    insist(machine.retire(owners[at]) == [0], "the space had a tag")
+    owners[at] = Space(number)
+    insist(machine.switch_to(0, owners[at]).tag == at + 1, "the only free tag is taken")
+    insist(machine.access(0, at, (_, _) => 70) == :miss(70), "a tag that's given back is empty")
+  }
+
+  insist(machine.counts(0).flushes == 0, "a tag was always free")
+}
+
+// Two spaces share a million entries of one size, and one of them is retired.
+fn large_retirement(size: PageSize) {
+  count = 1 << 19
+  shape = BufferShape { sets: count / 2, ways: 4 }
+  var machine = Machine(Config { cores: 1, sets: shape.sets, ways: 4 }, shape, shape)
+  mapping = Mapping { frame: 70, size }
+  for space in [Space(1), Space(2)] {
+    machine.switch_to(0, space)
+    for number in 0..count {
+      _ = machine.access_sized(0, number * size.pages, (_, _) => mapping)
+    }
+  }
+
+  machine.retire(Space(1))
+  for space in [Space(1), Space(2)] {
+    machine.switch_to(0, space)
+    for number in 0..count {
+      is_gone = machine.access(0, number * size.pages, (_, _) => none) == :fault
+      insist(is_gone == (space == Space(1)), "exactly the retired space's entries are gone")
+    }
   }
 }
 
@@ -133,6 +177,8 @@ fn main() {
   for (sets, ways) in [(16, 4), (8, 7), (1, 64), (2, 40), (128, 12)] { long_run(sets, ways) }
   many_cores()
   many_spaces()
+  many_retirements()
+  for size in PageSize.all { large_retirement(size) }
   large_buffer_and_batch()
   for size in [PageSize.large, PageSize.huge] { many_larger_entries(size) }
   for ways in [4, 100] { longest_run(ways) }
