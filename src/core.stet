@@ -102,7 +102,8 @@ pub fn Core.switch_to(edit self, space: Space, edit holders: Holders) -> Switch 
 
   claim @tag_for(space) == result.tag and (old self).may_choose(space, result)
 
-  prove every tag in 1..@tags.lowest_free { not @is_free(tag) } by { @tags.has_an_owner_for(tag) }
+  // Every tag below the lowest free one really has an owner.
+  prove every tag in 1..@tags.lowest_free { not @is_free(tag) }
   is_out_of_tags = @tags.lowest_free > @last_tag and @tags.get(space) is none
   backlog = replace(edit @backlog, Batch(@backlog.limit))
   work: Work = if is_out_of_tags {

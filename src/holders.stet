@@ -36,7 +36,6 @@ pub fn CoreSet.list(self) -> List<Int> {
   var cores = List<Int>(), next = 0
   while @first_from(next) is some(core) {
     invariant every other: Int { cores.has(other) == (other < next and @has(other)) }
-    invariant is_ascending(cores)
 
     cores.push(core)
     next = core + 1

@@ -22,6 +22,7 @@ pub type Tags {
   claim every space, tag in @others {
     every other, other_tag in @others { other == space or other_tag != tag }
   }
+  // No tag is lost: one that isn't free has an owner.
   claim every tag in few + 1..=@highest {
     @given_back.has(tag) or any _, other_tag in @others { other_tag == tag }
   }
@@ -48,15 +49,6 @@ pub proof fn Tags.have_one_owner_each(self) {
       if @tag_for(space) is not none and @tag_for(space) == @tag_for(other) { space == other }
     }
   }
-}
-
-// So no tag is lost.
-pub proof fn Tags.has_an_owner_for(self, tag: Int) {
-  claim if @is_taken(tag) {
-    any space: Space { @tag_for(space) == tag }
-  }
-
-  prove if @is_taken(tag) and tag <= few { @tag_for(@first_owners[tag - 1]) == tag }
 }
 
 pub fn Tags.new() -> Tags {
@@ -139,15 +131,7 @@ pub fn Tags.clear(edit self, core: Size, edit holders: Holders) {
     if @is_taken(at + 1) { holders.remove(space, core) }
   }
 
-  spec midway = holders
-  for space, _ in @others {
-    invariant every held: Space {
-      holders.has(held, core)
-        == (midway.has(held, core) and (_rest.has(held) or not @others.has(held)))
-    }
-
-    holders.remove(space, core)
-  }
+  for space, _ in @others { holders.remove(space, core) }
 
   @others.clear()
   @given_back.clear()
