@@ -70,6 +70,33 @@ Every page of a mapping gives the same frame, so add `page % size.pages` yoursel
 
 Each core has a buffer for each size. The three share its tags, and a full flush empties them all. An access hits if any of them has an entry around its page. If several do, as they may while a mapping changes size, the smallest answers, and only that one counts as used.
 
+## Ending a process
+Take the process off every core that's running it, and then `retire` its space. There's no need to unmap anything.
+
+```stet
+import local/tlb { Config, Machine, Space }
+
+fn main() {
+  var machine = Machine(Config { cores: 2, tags: 2 })
+  server = Space(1)
+  job = Space(2)
+  machine.switch_to(0, server)
+  for core in 0..2 { machine.switch_to(core, job) }
+
+  // The job exits. Retiring it while a core still runs it would panic.
+  machine.switch_to(0, server)
+  machine.go_idle(1)
+  Console.print("{machine.retire(job)}")  // [0, 1]
+
+  next = machine.switch_to(0, Space(3))
+  Console.print("tag {next.tag}, {next.work}")  // tag 2, nothing
+}
+```
+
+Each core that has a tag for the space gives it back, and drops that space's entries alone. No core is interrupted, woken or flushed, and no count changes. It takes about 100 ns for each of those cores, or longer with large buffers (see Speed).
+
+The number can be used again at once, and its batches pass a core by until that core runs it again. An open batch stays open, so complete it after retiring if the next owner shouldn't inherit it. Work that an idle core has already put off is still reported and counted when it wakes.
+
 ## Calls
 Cores are numbered from 0, and start out idle. Page numbers are below 2^52, and a frame is any u64.
 
@@ -80,8 +107,9 @@ Cores are numbered from 0, and start out idle. Page numbers are below 2^52, and 
 | `access(core, page, walk)` | Returns `:hit(frame)`, `:miss(frame)` or `:fault`. Calls your `walk` unless it's a hit. What that finds is small, but an entry of any size can hit. |
 | `access_sized(core, page, walk)` | The same, with a `Mapping { frame, size }` in place of each frame. |
 | `unmap(space, first, count = 1, size = :small)` | Adds `count` mappings of that size to the space's batch. `first` is a multiple of the size. Use it for a changed mapping too. Cores can still use the old translations. |
-| `unmap_all(space)` | Adds every page. Complete this before you reuse a space's number. Switch cores away from the space first, or they'll be interrupted for the number's next owner. |
+| `unmap_all(space)` | Adds every page. Once that's completed, the number can be reused, though `retire` is the cheaper way to end a process. Switch cores away from the space first, or they'll be interrupted for the number's next owner. |
 | `complete(core, space)` | Carries out the batch. Returns the core's `local_work`, the `interrupts` sent and the cores that `deferred`. |
+| `retire(space)` | Ends a space that no core is running. Returns the cores that gave a tag back, in order. |
 | `running(core)`, `counts(core)`, `has_core(core)` | Return a core's space, its totals, and whether it exists. |
 | `counts_for(core, size)` | Returns a core's `hits` and `misses` of one size, which its totals include. |
 
@@ -94,16 +122,16 @@ Cores are numbered from 0, and start out idle. Page numbers are below 2^52, and 
 
 `Machine(config, large, huge)` also takes a `BufferShape { sets, ways }` for each of the other buffers, under the same limits. They default to 8 × 4 and 1 × 4. The low bits of a mapping's number, which is its first page divided by its size, choose its set.
 
-A number outside these ranges panics, and so does an access by an idle core.
+A number outside these ranges panics, and so does an access by an idle core, or retiring a space that a core is running.
 
 ## How it chooses
-Each core hands out its tags in order. When none is left, it flushes its buffers and starts a new generation, without involving any other core. Every other full flush starts a generation too.
+A space that needs a tag gets the core's lowest free one, whether it was given back or never used. When none is free, the core flushes its buffers and starts a new generation, without involving any other core. Every other full flush starts a generation too.
 
 A batch is done as single invalidations, or as a full flush if it has more than `max_invalidations` mappings, whatever their sizes. An invalidation drops each of the space's entries that shares a page with it. So unmapping one small page drops the large entry around it, and unmapping a large page drops the small entries inside it. The first row that fits says what each core does.
 
 | The core | What happens |
 |-|-|
-| hasn't run the space since its last full flush | Nothing. |
+| hasn't run the space since its last full flush, or since the space was retired | Nothing. |
 | is idle | The work waits until it wakes. A backlog that passes the limit becomes one flush. |
 | is completing the batch | It does the work. |
 | is any other | It's interrupted once, and does the work. |
@@ -129,8 +157,12 @@ Each buffer has 64 slots, and a hit usually looks at just one of them. A buffer 
 | A switch | 27 ns, or 45 ns if each needs a new tag |
 | Unmapping and completing a page | 25 to 50 ns for each core that might hold it |
 | The same for a large or a huge page | 45 or 90 ns, or 1,400 or 2,400 ns with a full 128 × 12 small buffer |
+| Retiring a space | 100 ns for each core that has a tag for it, or 270 ns each for 4,096 cores |
+| The same with a full 128 × 12 small buffer | 2,000 ns for each core |
 
 A larger hit costs more because it has to rule out a smaller entry first. A core skips its large and huge buffers unless it has loaded one of them since its last flush.
+
+Retiring looks through each buffer for the space's entries, so its time grows with the places that have been used since the last flush. A 65,536 × 16 buffer takes 2 µs with 1,536 entries, and 2 ms when it's full.
 
 A core takes about 9 KB. A buffer of over 64 entries adds 69 to 101 bytes for each. All of that is allocated at the start, so that an access never has to.
 
@@ -143,12 +175,14 @@ package.counts tells the compiler which branches are usual, which saves a caller
 
 ## What's proved and what's tested
 proved.stet has a simulator with a page table, which keeps its own records of its calls and what they reported. These are proved of it for every `Config` and shape of buffer, all three sizes, and any calls in any order:
-- **Once an unmapping completes, no core can use the old translation,** even one that slept through it. A miss or a fault gives what a walk of the running space's table finds. A hit gives a mapping that the table has around that page, or one that it used to have, if no unmapping of **any one of that mapping's pages** has been completed since it changed.
-- **A recycled tag never exposes its previous owner's entries.** By the same claim, an access never gives a frame that its own space didn't have for that page. So an entry answers only for its own space, and only for the pages of its own mapping.
-- **A core that hasn't run a space since its last full flush is never interrupted on that space's behalf.**
+- **Once an unmapping completes, no core can use the old translation,** even one that slept through it. A miss or a fault gives what a walk of the running space's table finds. A hit gives a mapping that the table has around that page, or one that it used to have, if no unmapping of **any one of that mapping's pages** has been completed since it changed, and its space hasn't been retired since.
+- **A recycled tag never exposes its previous owner's entries,** whether a flush or a retirement freed it. By the same claim, an access never gives a frame that its own space didn't have for that page. So an entry answers only for its own space, and only for the pages of its own mapping.
+- **A core that hasn't run a space since its last full flush is never interrupted on that space's behalf.** Nor is one that hasn't run it since it was retired.
 - An idle core is never interrupted, and a batch interrupts a busy one at most once.
 
 They rest on the claims of each call in tlb.stet, which your own proofs can use too. Also proved:
+- **Retiring a space interrupts no core, and costs no other space an entry.** It returns exactly the cores that had a tag for the space, in order. The space loses every tag and entry, and every other space keeps its own. No core's counts change, none is woken, and open batches stay as they were. It never returns if a core is running the space.
+- **A core flushes for want of a tag only when none is free.** A switch reports a flush only if the core had put one off, or if the space has no tag and each of the `Config`'s tags has an owner. Without a flush, a space keeps its tag, and a newcomer gets the lowest free one.
 - Every interruption is reported. A core's `interrupts_received` goes up exactly when a shootdown lists it, and a busy core that's neither listed nor completing the batch is left exactly as it was.
 - An access hits exactly when the core has a usable translation of the page, and then the smallest answers. A miss loads one, for its own mapping's pages alone. If your walk fails, nothing changes.
 - A buffer of any shape returns only what was put in it and not since dropped. An invalidation drops exactly its own tag's entries, of any size, that share a page with it. Accesses and invalidations use the same keys, which no two pairs of a tag and a mapping share in one buffer.
@@ -159,10 +193,10 @@ Where the proofs stop:
 - They cover calls that return. That a valid call doesn't panic is only tested. A call's arguments, and the indexes that aren't proved, are checked at run time.
 - The claims about `access` and `access_sized` are proved for the walks in this package, which include a page table and one that fails. Your program's proofs check them again for yours.
 - They say what a core mustn't use, and little about what it keeps or reports. So these are **only tested**:
-  - that a buffer has the shape that you asked for, and loses an entry only to an unmapping that shares a page with it, a reported flush, or a miss in a full set whose least recently used entry it is
+  - that a buffer has the shape that you asked for, and loses an entry only to an unmapping that shares a page with it, a reported flush, its space's retirement, or a miss in a full set whose least recently used entry it is
   - that only the entry that answers counts as used
   - that your walk is called once for a miss or a fault, and never for a hit
-  - when a core runs out of tags, and when a backlog becomes a flush
-  - a switch's tag, generation and number of invalidations, the `deferred` list, that `local_work` reports single invalidations, and every count but `interrupts_received`
+  - when a backlog becomes a flush, and that a retired space's places are filled before a live entry is replaced
+  - a switch's generation, its number of invalidations and its tag after a flush, the `deferred` list, that `local_work` reports single invalidations, and how each count but `interrupts_received` goes up
 
-tests/model.tests compares every result, count and call of the walk with a plain version, for all three sizes and buffers of many shapes. tests/rules.tests checks rules 1 to 5 and 7 of NOTES.md as a simulator would, on random runs, and on every run of six steps in two small worlds. tests/sizes.tests has worked cases of large and huge pages. test/large.stet tries 16,384 cores, two million spaces, a million entries of each size, an unmapping of 2^32 huge pages, and runs of eight million steps against a plain buffer.
+tests/model.tests compares every result, count and call of the walk with a plain version, for all three sizes and buffers of many shapes. tests/rules.tests checks rules 1 to 5 and 7 to 9 of NOTES.md as a simulator would, on random runs, and on every run of six steps in three small worlds. tests/sizes.tests has worked cases of large and huge pages, and tests/retire.tests of retiring. test/large.stet tries 16,384 cores, two million spaces with and without retiring them, a million entries of each size, an unmapping of 2^32 huge pages, and runs of eight million steps against a plain buffer.
