@@ -174,29 +174,30 @@ Three settings cost much more when they're far beyond real hardware's:
 package.counts tells the compiler which branches are usual, which saves a caller about a tenth. After changing the code, take it again with `stet build bench/server.stet --profile --for-package -- tmp/server 30`.
 
 ## What's proved and what's tested
-proved.stet has a simulator with a page table, which keeps its own records of its calls and what they reported. These are proved of it for every `Config` and shape of buffer, all three sizes, and any calls in any order:
-- **Once an unmapping completes, no core can use the old translation,** even one that slept through it. A miss or a fault gives what a walk of the running space's table finds. A hit gives a mapping that the table has around that page, or one that it used to have, if no unmapping of **any one of that mapping's pages** has been completed since it changed, and its space hasn't been retired since.
-- **A recycled tag never exposes its previous owner's entries,** whether a flush or a retirement freed it. By the same claim, an access never gives a frame that its own space didn't have for that page. So an entry answers only for its own space, and only for the pages of its own mapping.
+These are proved for every `Config`, every shape of buffer and all three sizes. The first four are proved of a simulator with a page table (proved.stet), which may make any calls in any order.
+- **Once an unmapping completes, no core can use the old translation,** even one that slept through it. After you change or remove a mapping, it's enough to unmap **any one of its pages** and complete that, or to retire its space. Until then a hit may give the old mapping. A miss or a fault always gives what your walk finds.
+- **A recycled tag never exposes its previous owner's entries,** whether a flush or a retirement freed it. An access gives only a frame that its own space has, or had, for that page.
 - **A core that hasn't run a space since its last full flush is never interrupted on that space's behalf.** Nor is one that hasn't run it since it was retired.
 - An idle core is never interrupted, and a batch interrupts a busy one at most once.
 
-They rest on the claims of each call in tlb.stet, which your own proofs can use too. Also proved:
-- **Retiring a space interrupts no core, and costs no other space an entry.** It returns exactly the cores that had a tag for the space, in order. The space loses every tag and entry, and every other space keeps its own. No core's counts change, none is woken, and open batches stay as they were. It never returns if a core is running the space.
-- **A core flushes for want of a tag only when none is free.** A switch reports a flush only if the core had put one off, or if the space has no tag and each of the `Config`'s tags has an owner. Without a flush, a space keeps its tag, and a newcomer gets the lowest free one.
-- Every interruption is reported. A core's `interrupts_received` goes up exactly when a shootdown lists it, and a busy core that's neither listed nor completing the batch is left exactly as it was.
-- An access hits exactly when the core has a usable translation of the page, and then the smallest answers. A miss loads one, for its own mapping's pages alone. If your walk fails, nothing changes.
-- A buffer of any shape returns only what was put in it and not since dropped. An invalidation drops exactly its own tag's entries, of any size, that share a page with it. Accesses and invalidations use the same keys, which no two pairs of a tag and a mapping share in one buffer.
-- A batch becomes a flush exactly when it's given more than `max_invalidations` mappings. Until then it has just their pages, and counts each mapping once. Each interruption reports that work, and completing an empty batch disturbs no core.
+The rest are proved of single calls. Your own proofs can use the claims in tlb.stet too.
+- **Retiring a space interrupts no core, and costs no other space an entry.** The space loses every tag and entry, and every other space keeps its own. The call returns exactly the cores that had a tag for it, in order. No core is woken, `counts` gives the same totals, and open batches stay as they were. It never returns if a core is running the space.
+- **A core flushes for want of a tag only when none is free.** A switch reports a flush only if the core had put one off, or if the space has no tag and every tag has an owner. Any other switch gives the tag that the space has at that moment, or the lowest free one if it has none.
+- Every interruption is reported. A core's `interrupts_received` goes up exactly when `complete` lists it in `interrupts`. A busy core that's neither listed nor completing the batch is left exactly as it was.
+- An access hits exactly when the core has an entry for the page in the running space. If it has several, the smallest answers. A miss loads an entry for its own mapping's pages alone. If your walk fails, nothing changes.
+- A batch becomes a flush exactly when it's given more than `max_invalidations` mappings. Each counts as one whatever its size, and counts again if you unmap it again. Until then the batch has only the pages that you gave it. Each interruption reports the batch's work, and completing an empty batch disturbs no core.
 - An access never allocates or frees unless your walk does, even in a copy of a machine. You can claim `never allocates` over it.
 
 Where the proofs stop:
 - They cover calls that return. That a valid call doesn't panic is only tested. A call's arguments, and the indexes that aren't proved, are checked at run time.
-- The claims about `access` and `access_sized` are proved for the walks in this package, which include a page table and one that fails. Your program's proofs check them again for yours.
-- They say what a core mustn't use, and little about what it keeps or reports. So these are **only tested**:
-  - that a buffer has the shape that you asked for, and loses an entry only to an unmapping that shares a page with it, a reported flush, its space's retirement, or a miss in a full set whose least recently used entry it is
-  - that only the entry that answers counts as used
+- The rules about `access` and `access_sized` are proved for the walks in this package, which include a page table and one that fails. Your program's proofs check those calls' claims again for your walks.
+- They say what a core mustn't use, and little about what it keeps or reports. So your hit rates and most counts rest on tests. These are **only tested**:
+  - that a buffer has the shape that you asked for
+  - that an entry stays until one of its pages is unmapped, a flush is reported, its space is retired, or a miss replaces it. (It's proved that an invalidation drops only its own space's entries that share a page with it. That a core does only the invalidations you asked for is tested.)
+  - that a miss replaces only a full set's least recently used entry, where only the entry that answers an access counts as used, and a retired space's places count as empty
+  - that a space's tag stays the same from one switch to the next, unless the core flushes or the space is retired
   - that your walk is called once for a miss or a fault, and never for a hit
-  - when a backlog becomes a flush, and that a retired space's places are filled before a live entry is replaced
-  - a switch's generation, its number of invalidations and its tag after a flush, the `deferred` list, that `local_work` reports single invalidations, and how each count but `interrupts_received` goes up
+  - when an idle core's backlog becomes a flush, and how many invalidations it reports on waking
+  - a switch's generation, its tag after a flush, the `deferred` list, that `local_work` reports single invalidations, and how each count but `interrupts_received` goes up
 
 tests/model.tests compares every result, count and call of the walk with a plain version, for all three sizes and buffers of many shapes. tests/rules.tests checks rules 1 to 5 and 7 to 9 of NOTES.md as a simulator would, on random runs, and on every run of six steps in three small worlds. tests/sizes.tests has worked cases of large and huge pages, and tests/retire.tests of retiring. test/large.stet tries 16,384 cores, two million spaces with and without retiring them, a million entries of each size, an unmapping of 2^32 huge pages, and runs of eight million steps against a plain buffer.
