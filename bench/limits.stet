@@ -1,6 +1,9 @@
 // Checks that a large buffer is quick while it's nearly empty, and panics if it isn't.
 // test/limits.sh runs this on an optimized build.
-import tlb { Config, Counts, Interrupt, Machine, Mapping, Page, Shootdown, Space }
+import random { Rng }
+import tlb {
+  BufferShape, Config, Counts, Interrupt, Machine, Mapping, Page, PageSize, Shootdown, Space,
+}
 
 const a = Space(1)
 const b = Space(2)
@@ -82,7 +85,116 @@ fn edges_of_a_huge_page() {
   insist_kept(edit machine, 0, 262_144, 1)
 }
 
+// Sets and ways.
+const shapes: List<(Size, Size)> = [
+  (16, 4),
+  (128, 12),
+  (2048, 1),
+  (64, 1024),
+  (16_384, 15),
+  (16_384, 16),
+  (65_536, 4),
+  (65_536, 16),
+  (1 << 20, 1),
+  (1 << 18, 16),
+]
+
+// How one buffer is made and used. A and B share its entries, and only B's are removed.
+data Setup {
+  size: PageSize,
+  shape: BufferShape,
+  entries: Size,
+  percent_of_b: Size,
+  spread: Size,  // Its mappings' numbers are below this.
+}
+
+data Entry { space: Space, number: Int }
+type Removal = unmap(Size, PageSize) | retire
+
+fn Setup.draw(size: PageSize, shape: BufferShape, edit rng: Rng) -> Setup {
+  entries = [0, 1 + rng.below(1536), 1536][rng.below(3)]
+  percent_of_b = [0, rng.below(100), 100][rng.below(3)]
+  Setup { size, shape, entries, percent_of_b, spread: 1 << (11 + rng.below(20)) }
+}
+
+// Every order of magnitude is as likely as another.
+fn Removal.draw(edit rng: Rng) -> Removal {
+  if rng.below(8) == 0 { return :retire }
+  :unmap(1 + rng.below(1 << rng.below(33)), PageSize.all[rng.below(3)])
+}
+
+fn Setup.machine(self) -> Machine {
+  [small, large, huge] = PageSize.all.map(size => {
+    if size == @size { @shape } else { BufferShape { sets: 1, ways: 4 } }
+  }) else panic("there are three sizes")
+
+  config = Config { cores: 1, sets: small.sets, ways: small.ways, max_invalidations: 1 << 32 }
+  Machine(config, large, huge)
+}
+
+fn Setup.touch(self, edit machine: Machine, number: Int) {
+  _ = machine.access_sized(0, number * @size.pages, (_, _) => Mapping { frame: 70, size: @size })
+}
+
+// Only the removals are timed. What each one drops is loaded again before the next.
+fn Setup.average_time(self, edit machine: Machine, entries: [Entry], removal: Removal) -> Duration {
+  rounds = 20
+  var spent = 0s
+  for _ in 0..rounds {
+    for entry in entries {
+      machine.switch_to(0, entry.space)
+      @touch(edit machine, entry.number)
+    }
+
+    for space in [b, a] { machine.switch_to(0, space) }
+    start = Clock.monotonic()
+    match removal {
+      :unmap(count, size) => {
+        machine.unmap(b, 0, count, size)
+        machine.complete(0, b)
+      }
+      :retire => machine.retire(b)
+    }
+
+    spent += Clock.monotonic() - start
+  }
+
+  spent / rounds
+}
+
+// With up to 1,536 entries, any unmapping or retirement averages under 20 µs.
+fn any_removal(setup: Setup, edit rng: Rng) {
+  var machine = setup.machine()
+  entries = List.filled_by(setup.entries, _ => {
+    space = if rng.below(100) < setup.percent_of_b { b } else { a }
+    Entry { space, number: rng.below(setup.spread) }
+  })
+
+  for _ in 0..24 {
+    removal = Removal.draw(edit rng)
+
+    // Other programs can only add to a time, so the best of a few tries counts.
+    var best = setup.average_time(edit machine, entries, removal)
+    for _ in 0..20 {
+      if best >= 20us {
+        best = min(best, setup.average_time(edit machine, entries, removal))
+      }
+    }
+
+    insist(best < 20us, "{removal} takes under 20us, and not {best}, with {setup}")
+  }
+}
+
 fn main() {
+  var rng = random.new(1)
+  for (sets, ways) in shapes {
+    for size in PageSize.all {
+      for _ in 0..3 {
+        any_removal(Setup.draw(size, BufferShape { sets, ways }, edit rng), edit rng)
+      }
+    }
+  }
+
   edges_of_a_huge_page()
   one_huge_page()
 }
