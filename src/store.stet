@@ -15,7 +15,6 @@ pub const max_entries = 1 << 32
 
 // Ways are numbered through the whole buffer, one set after another.
 type Way = Int where 0 <= it < max_entries
-type Position = Int where 0 <= it < max_entries
 type HashShift = Int where 8 <= it < 64
 type Extent = Int where 1 <= it <= max_entries
 
@@ -36,7 +35,7 @@ const direct_rewinds = 32
 const guesses_per_entry = 8
 
 // It has a copy if its slot still has its key. A new one is all zeros, which is cheapest to make.
-data Entry { key: u64 = 0, frame: Frame = 0, last_used: Int = 0, slot: Slot = 0 }
+data Entry { key: u64 = 0, frame: Frame = 0, last_used: Int = 0, way: u32 = 0, slot: Slot = 0 }
 
 pub type Store {
   sets: Extent,
@@ -168,7 +167,7 @@ pub inline fn Store.use(edit self, way: Way, edit slots: Slots) -> Frame {
 
   entry = @entry(way)
   if entry.has_copy(slots) { return slots.use(entry.slot) }
-  @put(@positions[way], entry.key, entry.frame, edit slots)
+  @put(way, entry.key, entry.frame, edit slots)
   entry.frame
 }
 
@@ -195,19 +194,16 @@ pub inline fn Store.insert(edit self, key: u64, frame: Frame, edit slots: Slots)
 
   prove every at, entry in @entries { at >= @filled or entry.key != key }
 
-  var position = @filled
   if @marks[way] == unused {
-    @positions[way] = u32(position)
+    @positions[way] = u32(@filled)
     @filled += 1
-  } else {
-    position = @positions[way]
   }
 
   @marks[way] = mark_of(key)
-  @put(position, key, frame, edit slots)
+  @put(way, key, frame, edit slots)
 }
 
-// However long the range, this costs about one pass over the buffer at most.
+// However long the range, this costs about one pass over the entries at most.
 pub inline fn Store.remove_range(edit self, range: KeyRange, edit slots: Slots) {
   proved require @is_valid(slots)
   claim @is_valid(slots)
@@ -217,7 +213,7 @@ pub inline fn Store.remove_range(edit self, range: KeyRange, edit slots: Slots) 
     }
   }
 
-  if range.end - range.start <= u64(@sets * min(@ways, group)) {
+  if @is_quicker_to_search(range) {
     for key in range.start..range.end {
       invariant @is_valid(slots)
       invariant every other: u64 {
@@ -229,7 +225,7 @@ pub inline fn Store.remove_range(edit self, range: KeyRange, edit slots: Slots) 
 
       if @find(key) is some(way) { @remove(way, edit slots) }
     }
-  } else if @is_sparse() {
+  } else {
     for position in 0..@filled {
       invariant @is_valid(slots) and @filled == old @filled
       invariant every key: u64 {
@@ -248,29 +244,8 @@ pub inline fn Store.remove_range(edit self, range: KeyRange, edit slots: Slots) 
         done >= position or entry.key == empty_key or not range.has(entry.key)
       }
 
-      key = @entries[position].key
-      if range.has(key) and @find(key) is some(way) { @remove(way, edit slots) }
-    }
-  } else {
-    for way in 0..@sets * @ways {
-      invariant @is_valid(slots) and @positions.size == old @positions.size
-      invariant every key: u64 {
-        every frame: Frame {
-          if @holds(key, frame) { (old self).holds(key, frame) }
-        }
-      }
-
-      invariant every key: u64 {
-        every frame: Frame {
-          if (old self).holds(key, frame) and not range.has(key) { @holds(key, frame) }
-        }
-      }
-
-      invariant every done in 0..way {
-        if @is_live(done) { not range.has(@entry(done).key) }
-      }
-
-      if @marks[way] > vacant and range.has(@entry(way).key) { @remove(way, edit slots) }
+      entry = @entries[position]
+      if range.has(entry.key) { @remove(entry.way, edit slots) }
     }
   }
 }
@@ -290,20 +265,20 @@ pub fn Store.clear(edit self) {
   @filled = 0
 }
 
-// Writes an entry, counts a use of it, and makes it quick to find again.
-inline fn Store.put(edit self, position: Position, key: u64, frame: Frame, edit slots: Slots) {
-  proved require @has_originals_of(slots), position < @filled
+// Writes a way's entry, counts a use of it, and makes it quick to find again.
+inline fn Store.put(edit self, way: Way, key: u64, frame: Frame, edit slots: Slots) {
+  spec at = Int((old @positions)[way])
+
+  proved require @has_originals_of(slots), way < @positions.size, @positions[way] < @filled
   proved require every slot in 0..slot_count {
-    slots.keys[slot] == empty_key or @originals[slot] != position
+    slots.keys[slot] == empty_key or @originals[slot] != @positions[way]
   }
 
-  claim @has_originals_of(slots) and @has_ways_of(old self) and position < @entries.size
-  claim @entries[position].key == key and @entries[position].frame == frame
-  claim every other, entry in @entries {
-    other == position
-      or (entry.key == (old @entries)[other].key and entry.frame == (old @entries)[other].frame)
-  }
+  claim @has_originals_of(slots) and @has_ways_of(old self) and at < @entries.size
+  claim @entries[at].key == key and @entries[at].frame == frame and @entries[at].way == way
+  claim every other, entry in @entries { other == at or entry.is_same_as((old @entries)[other]) }
 
+  position = Int(@positions[way])
   slot = @next_slot
   if @direct_for > 0 {
     slots.tick()
@@ -318,7 +293,7 @@ inline fn Store.put(edit self, position: Position, key: u64, frame: Frame, edit 
     slots.put(slot, key, frame)
   }
 
-  @entries[position] = Entry { key, frame, last_used: slots.now(), slot }
+  @entries[position] = Entry { key, frame, last_used: slots.now(), way: u32(way), slot }
 }
 
 // This and rewind are rare, and simd keeps them from being inlined.
@@ -421,9 +396,12 @@ fn Store.remove(edit self, way: Way, edit slots: Slots) {
   @marks[way] = vacant
 }
 
-// Whether searching for every entry costs less than a pass over the ways. It takes about as long to
-// search a group as to pass four ways.
-fn Store.is_sparse(self) -> Bool { @filled * @ways.ceil_div(group) <= @sets * @ways / 4 }
+// Whether searching for each of the range's keys costs less than a pass over the entries. It takes
+// about as long to search a group as to pass four entries.
+inline fn Store.is_quicker_to_search(self, range: KeyRange) -> Bool {
+  count = range.end - range.start
+  count <= u64(@filled) and count * u64(@ways.ceil_div(group)) * 4 <= u64(@filled)
+}
 
 inline fn Store.entry(self, way: Way) -> edit Entry { @entries[@positions[way]] }
 

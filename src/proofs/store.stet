@@ -25,17 +25,16 @@ spec fn Store.ways_lead_to_entries(self) -> Bool {
     }
 }
 
-// So a search of a key's set can't miss it.
+// Each entry knows its way, which is in its key's set, so a search of that set can't miss it.
 spec fn Store.entries_are_in_their_sets(self) -> Bool {
   require @has_its_sizes()
 
   every position, entry in @entries {
     if position < @filled and entry.key != empty_key {
-      any way in 0..@positions.size {
-        @marks[way] != unused
-          and @positions[way] == position
-          and @set_start(entry.key) <= way < @set_start(entry.key) + @ways
-      }
+      entry.way < @positions.size
+        and @marks[entry.way] != unused
+        and @positions[entry.way] == position
+        and @set_start(entry.key) <= entry.way < @set_start(entry.key) + @ways
     }
   }
 }
@@ -63,9 +62,12 @@ spec fn Store.has_originals_of(self, slots: Slots) -> Bool {
 
 // Whether only times, copies and guesses differ.
 spec fn Store.has_entries_of(self, other: Store) -> Bool {
-  @has_ways_of(other) and every position, entry in @entries {
-    entry.key == other.entries[position].key and entry.frame == other.entries[position].frame
-  }
+  @has_ways_of(other)
+    and every position, entry in @entries { entry.is_same_as(other.entries[position]) }
+}
+
+spec fn Entry.is_same_as(self, other: Entry) -> Bool {
+  @key == other.key and @frame == other.frame and @way == other.way
 }
 
 spec fn Store.has_ways_of(self, other: Store) -> Bool {
