@@ -7,6 +7,7 @@ import tlb {
 
 const a = Space(1)
 const b = Space(2)
+const c = Space(3)
 
 fn insist(holds: Bool, rule: Str) {
   if holds { return }
@@ -83,6 +84,67 @@ fn edges_of_a_huge_page() {
   insist(found == [true, false, false, true], "only the pages inside it are gone")
   machine.switch_to(0, b)
   insist_kept(edit machine, 0, 262_144, 1)
+}
+
+// A has tag 1 and is running. B has tag 2 and a million entries.
+fn beside_a_large_process() -> Machine {
+  var machine = roomy_machine()
+  for space in [a, b] { machine.switch_to(0, space) }
+  load(edit machine, 0, 0, 1_000_000)
+  machine.switch_to(0, a)
+  machine
+}
+
+fn run_jobs(edit machine: Machine, tag: Int) {
+  repeat_within(2s, 100_000, number => {
+    job = Space(100 + number)
+    insist(machine.switch_to(0, job).tag == tag, "every job gets the same tag")
+    load(edit machine, 0, 5, 1)
+    machine.switch_to(0, a)
+    machine.retire(job)
+  })
+}
+
+fn jobs_after_a_large_process() {
+  var machine = beside_a_large_process()
+  load(edit machine, 0, 0, 1536)
+  machine.retire(b)
+  run_jobs(edit machine, tag: 2)
+  insist_kept(edit machine, 0, 0, 1536)
+  insist(machine.counts(0) == Counts { misses: 1_101_536, hits: 1536 }, "the counts after jobs")
+}
+
+fn jobs_after_a_large_unmapping() {
+  var machine = beside_a_large_process()
+  load(edit machine, 0, 0, 1536)
+  machine.unmap(b, 0, 4, :huge)
+  machine.complete(0, b)
+  run_jobs(edit machine, tag: 3)
+  insist_kept(edit machine, 0, 0, 1536)
+  expected = Counts { misses: 1_101_536, hits: 1536, invalidations: 4 }
+  insist(machine.counts(0) == expected, "the counts after an unmapping and jobs")
+}
+
+fn order_of_use_survives() {
+  var machine = beside_a_large_process()
+  for way in 0..16 { load(edit machine, 0, way * 65_536, 1) }
+  insist_kept(edit machine, 0, 0, 1)
+  machine.retire(b)
+  load(edit machine, 0, 1_048_576, 1)
+  found = [0, 131_072, 65_536].map(page => hits(edit machine, 0, page))
+  insist(found == [true, true, false], "the least recently used page is replaced")
+}
+
+fn buffer_fills_again() {
+  var machine = beside_a_large_process()
+  load(edit machine, 0, 0, 1536)
+  machine.retire(b)
+  machine.switch_to(0, c)
+  load(edit machine, 0, 0, 1_048_576)
+  insist_kept(edit machine, 0, 0, 1_048_576)
+  insist(machine.counts(0) == Counts { misses: 2_050_112, hits: 1_048_576 }, "the counts when full")
+  machine.switch_to(0, a)
+  insist(not hits(edit machine, 0, 0), "a full buffer has replaced the older space's page")
 }
 
 // Sets and ways.
@@ -186,6 +248,13 @@ fn any_removal(setup: Setup, edit rng: Rng) {
 }
 
 fn main() {
+  edges_of_a_huge_page()
+  order_of_use_survives()
+  buffer_fills_again()
+  one_huge_page()
+  jobs_after_a_large_process()
+  jobs_after_a_large_unmapping()
+
   var rng = random.new(1)
   for (sets, ways) in shapes {
     for size in PageSize.all {
@@ -194,7 +263,4 @@ fn main() {
       }
     }
   }
-
-  edges_of_a_huge_page()
-  one_huge_page()
 }
