@@ -161,10 +161,14 @@ const shapes: List<(Size, Size)> = [
   (1 << 18, 16),
 ]
 
+// Whether C filled the buffer earlier, and if so, how its entries went.
+type Past = new | retired | unmapped_at_once | unmapped_singly | flushed
+
 // How one buffer is made and used. A and B share its entries, and only B's are removed.
 data Setup {
   size: PageSize,
   shape: BufferShape,
+  past: Past,
   entries: Size,
   percent_of_b: Size,
   spread: Size,  // Its mappings' numbers are below this.
@@ -173,10 +177,10 @@ data Setup {
 data Entry { space: Space, number: Int }
 type Removal = unmap(Size, PageSize) | retire
 
-fn Setup.draw(size: PageSize, shape: BufferShape, edit rng: Rng) -> Setup {
+fn Setup.draw(size: PageSize, shape: BufferShape, past: Past, edit rng: Rng) -> Setup {
   entries = [0, 1 + rng.below(1536), 1536][rng.below(3)]
   percent_of_b = [0, rng.below(100), 100][rng.below(3)]
-  Setup { size, shape, entries, percent_of_b, spread: 1 << (11 + rng.below(20)) }
+  Setup { size, shape, past, entries, percent_of_b, spread: 1 << (11 + rng.below(20)) }
 }
 
 // Every order of magnitude is as likely as another.
@@ -194,8 +198,30 @@ fn Setup.machine(self) -> Machine {
   Machine(config, large, huge)
 }
 
-fn Setup.touch(self, edit machine: Machine, number: Int) {
-  _ = machine.access_sized(0, number * @size.pages, (_, _) => Mapping { frame: 70, size: @size })
+fn Setup.load(self, edit machine: Machine, entries: [Entry]) {
+  for entry in entries {
+    machine.switch_to(0, entry.space)
+    page = entry.number * @size.pages
+    _ = machine.access_sized(0, page, (_, _) => Mapping { frame: 70, size: @size })
+  }
+
+  for space in [b, a] { machine.switch_to(0, space) }
+}
+
+// A's and B's entries arrive in the middle of C's.
+fn Setup.live_through_past(self, edit machine: Machine, entries: [Entry]) {
+  count = if @past == :new { 0 } else { min(@shape.sets * @shape.ways, 200_000) }
+  of_c = List.filled_by(count, number => Entry { space: c, number })
+  @load(edit machine, of_c[..count / 2] + entries + of_c[count / 2..])
+  match @past {
+    :new => {}
+    :retired => machine.retire(c)
+    :unmapped_at_once => machine.unmap(c, 0, count, @size)
+    :unmapped_singly => for number in 0..count { machine.unmap(c, number * @size.pages, 1, @size) }
+    :flushed => machine.unmap_all(c)
+  }
+
+  machine.complete(0, c)
 }
 
 // Only the removals are timed. What each one drops is loaded again before the next.
@@ -203,12 +229,7 @@ fn Setup.average_time(self, edit machine: Machine, entries: [Entry], removal: Re
   rounds = 20
   var spent = 0s
   for _ in 0..rounds {
-    for entry in entries {
-      machine.switch_to(0, entry.space)
-      @touch(edit machine, entry.number)
-    }
-
-    for space in [b, a] { machine.switch_to(0, space) }
+    @load(edit machine, entries)
     start = Clock.monotonic()
     match removal {
       :unmap(count, size) => {
@@ -224,7 +245,7 @@ fn Setup.average_time(self, edit machine: Machine, entries: [Entry], removal: Re
   spent / rounds
 }
 
-// With up to 1,536 entries, any unmapping or retirement averages under 20 µs.
+// With up to 1,536 entries, any unmapping or retirement averages under 20 µs, whatever came before.
 fn any_removal(setup: Setup, edit rng: Rng) {
   var machine = setup.machine()
   entries = List.filled_by(setup.entries, _ => {
@@ -232,6 +253,7 @@ fn any_removal(setup: Setup, edit rng: Rng) {
     Entry { space, number: rng.below(setup.spread) }
   })
 
+  setup.live_through_past(edit machine, entries)
   for _ in 0..24 {
     removal = Removal.draw(edit rng)
 
@@ -248,19 +270,19 @@ fn any_removal(setup: Setup, edit rng: Rng) {
 }
 
 fn main() {
+  var rng = random.new(1)
+  for (sets, ways) in shapes {
+    for size in PageSize.all {
+      for past in Past.all {
+        any_removal(Setup.draw(size, BufferShape { sets, ways }, past, edit rng), edit rng)
+      }
+    }
+  }
+
   edges_of_a_huge_page()
   order_of_use_survives()
   buffer_fills_again()
   one_huge_page()
   jobs_after_a_large_process()
   jobs_after_a_large_unmapping()
-
-  var rng = random.new(1)
-  for (sets, ways) in shapes {
-    for size in PageSize.all {
-      for _ in 0..3 {
-        any_removal(Setup.draw(size, BufferShape { sets, ways }, edit rng), edit rng)
-      }
-    }
-  }
 }
