@@ -21,10 +21,8 @@ type Extent = Int where 1 <= it <= max_entries
 // How many marks are compared at once.
 const group = 16
 
-// The marks of ways that hold nothing. A vacant one has been used since the last flush, and keeps
-// its position.
-const unused: u8 = 0
-const vacant: u8 = 1
+// The mark of a way that holds nothing.
+const vacant: u8 = 0
 
 // It goes direct once hits have searched this many groups between two rewinds of the slots' clock.
 // With up to 16 ways, that's one use in 16. It tries copies again after this many rewinds.
@@ -40,11 +38,11 @@ data Entry { key: u64 = 0, frame: Frame = 0, last_used: Int = 0, way: u32 = 0, s
 pub type Store {
   sets: Extent,
   ways: Extent,
-  marks: List<u8>,  // A byte of the hash of each way's key, and then a group that stays unused.
+  marks: List<u8>,  // A byte of the hash of each way's key, and then a group that stays vacant.
   positions: List<u32>,  // Where each way's entry is.
 
-  // In the order that their ways were first used. A large buffer seldom fills between flushes, so
-  // most of this list stays out of the host's cache.
+  // They're packed at the front, with no gaps, so a pass over them skips every empty way. A large
+  // buffer seldom fills between flushes, so most of this list also stays out of the host's cache.
   entries: List<Entry>,
   filled: Size = 0,  // The entries from here on are stale or blank.
 
@@ -94,7 +92,7 @@ pub fn Store.new(sets: Size, ways: Size) -> Store {
   // Every list has its full size from the start, so no access allocates, even in a copy.
   entries = List.filled(sets * ways, Entry {})
   guesses = List.filled(1 << hash_bits, u32(0))
-  marks = List.filled(sets * ways + group, unused)
+  marks = List.filled(sets * ways + group, vacant)
   positions = List.filled(sets * ways, u32(0))
   Store { sets, ways, marks, positions, entries, guesses, hash_shift: 64 - hash_bits }
 }
@@ -185,16 +183,15 @@ pub inline fn Store.insert(edit self, key: u64, frame: Frame, edit slots: Slots)
   }
 
   if slots.is_out_of_ticks() { @rewind(edit slots) }
-  start = @set_start(key)
-  way = @find_vacancy(start) else @evict(start, edit slots)
-  prove @is_valid(slots) and not @is_live(way)
   prove every at, entry in @entries {
     if at < @filled and entry.key == key { @holds(key, entry.frame) }
   }
 
   prove every at, entry in @entries { at >= @filled or entry.key != key }
 
-  if @marks[way] == unused {
+  start = @set_start(key)
+  way = @find_vacancy(start) else @choose_victim(start, edit slots)
+  if @marks[way] == vacant {
     @positions[way] = u32(@filled)
     @filled += 1
   }
@@ -226,8 +223,9 @@ pub inline fn Store.remove_range(edit self, range: KeyRange, edit slots: Slots) 
       if @find(key) is some(way) { @remove(way, edit slots) }
     }
   } else {
-    for position in 0..@filled {
-      invariant @is_valid(slots) and @filled == old @filled
+    // Going backward, the entry that moves into a gap has already been looked at.
+    for position in reverse 0..@filled {
+      invariant @is_valid(slots) and position <= @filled
       invariant every key: u64 {
         every frame: Frame {
           if @holds(key, frame) { (old self).holds(key, frame) }
@@ -241,7 +239,7 @@ pub inline fn Store.remove_range(edit self, range: KeyRange, edit slots: Slots) 
       }
 
       invariant every done, entry in @entries {
-        done >= position or entry.key == empty_key or not range.has(entry.key)
+        not (position <= done < @filled and range.has(entry.key))
       }
 
       entry = @entries[position]
@@ -261,7 +259,7 @@ pub fn Store.clear(edit self) {
     every frame: Frame { not @holds(key, frame) }
   }
 
-  @marks.fill(unused)
+  @marks.fill(vacant)
   @filled = 0
 }
 
@@ -337,23 +335,19 @@ inline fn Store.find_vacancy(self, start: Way) -> Way? {
   var at = start
   loop {
     marks = @marks[at..at + group]
-    vacancies = bitmask_x16(lane => marks[lane] <= vacant)
+    vacancies = bitmask_x16(lane => marks[lane] == vacant)
     at += vacancies.trailing_zeros()  // A whole group, if there are none.
     if at >= start + @ways { return none }
     if vacancies != 0 { return at }
   }
 }
 
-// Removes a full set's least recently used entry.
-simd fn Store.evict(edit self, start: Way, edit slots: Slots) -> Way {
+// Returns the way of a full set's least recently used entry, and drops its copy so that it can be
+// overwritten where it is.
+simd fn Store.choose_victim(edit self, start: Way, edit slots: Slots) -> Way {
   proved require @is_valid(slots), every way in start..start + @ways { @is_live(way) }
-  claim @is_valid(slots) and @sets == old @sets and @ways == old @ways
-  claim start <= result < start + @ways and not @is_live(result)
-  claim every key: u64 {
-    every frame: Frame {
-      if @holds(key, frame) { (old self).holds(key, frame) }
-    }
-  }
+  claim @is_valid(slots) and @has_entries_of(old self)
+  claim start <= result < start + @ways and not @entry(result).has_copy(slots)
 
   for _ in 0..=slot_count {
     var oldest = 0, least = Int.max_value()
@@ -368,32 +362,37 @@ simd fn Store.evict(edit self, start: Way, edit slots: Slots) -> Way {
     edit entry = @entry(way)
     if entry.has_copy(slots) { entry.last_used = slots.time_of(entry.slot) }
     if entry.last_used == least {
-      @remove(way, edit slots)
+      if entry.has_copy(slots) { slots.clear(entry.slot) }
       return way
     }
   }
 
-  panic("each pass that doesn't evict brings one more copy's entry up to date")
+  panic("each pass that doesn't choose brings one more copy's entry up to date")
 }
 
+// The last entry moves into the gap. Its guess goes stale, which costs its next hit a search.
 fn Store.remove(edit self, way: Way, edit slots: Slots) {
   proved require @is_valid(slots), @is_live(way)
   claim @is_valid(slots)
-  claim @marks == (old @marks).with_item_at(way, vacant)
+  claim @filled == old @filled - 1
+  claim @entries == (old @entries).with_item_at((old @positions)[way], (old @entries)[@filled])
   claim every key: u64 {
     every frame: Frame {
       @holds(key, frame) == ((old self).holds(key, frame) and key != (old self).entry(way).key)
     }
   }
 
-  claim every other in 0..@marks.size {
-    if @is_live(other) { @entry(other).key == (old self).entry(other).key }
-  }
-
-  edit entry = @entry(way)
+  position = @positions[way]
+  entry = @entries[position]
   if entry.has_copy(slots) { slots.clear(entry.slot) }
-  entry.key = empty_key  // A guess may still lead here.
   @marks[way] = vacant
+  @filled -= 1
+  if position == @filled { return }
+
+  last = @entries[@filled]
+  @entries[position] = last
+  @positions[last.way] = position
+  if last.has_copy(slots) { @originals[last.slot] = position }
 }
 
 // Whether searching for each of the range's keys costs less than a pass over the entries. It takes

@@ -5,34 +5,32 @@ spec fn Store.has_its_sizes(self) -> Bool {
   @positions.size == @sets * @ways
     and @marks.size == @positions.size + group
     and @entries.size == @positions.size
+    and @filled <= @entries.size
 }
 
-// Each way that's been used has an entry of its own, and its mark says what's there.
+// Each live way has an entry of its own, and its mark says what's there.
 spec fn Store.ways_lead_to_entries(self) -> Bool {
   require @has_its_sizes()
 
-  (every way, mark in @marks {
-    if mark != unused {
+  every way, mark in @marks {
+    if mark != vacant {
       way < @positions.size
-        and @positions[way] < min(@filled, @entries.size)
-        and mark == if @entry(way).key == empty_key { vacant } else { mark_of(@entry(way).key) }
+        and @positions[way] < @filled
+        and @entry(way).way == way
+        and mark == mark_of(@entry(way).key)
     }
-  })
-    and every way, position in @positions {
-      every other in 0..way {
-        if @marks[way] != unused and @marks[other] != unused { @positions[other] != position }
-      }
-    }
+  }
 }
 
-// Each entry knows its way, which is in its key's set, so a search of that set can't miss it.
+// There are no gaps: each entry has a live way. That's in its key's set, so a search can't miss it.
 spec fn Store.entries_are_in_their_sets(self) -> Bool {
   require @has_its_sizes()
 
   every position, entry in @entries {
-    if position < @filled and entry.key != empty_key {
-      entry.way < @positions.size
-        and @marks[entry.way] != unused
+    if position < @filled {
+      entry.key != empty_key
+        and entry.way < @positions.size
+        and @is_live(entry.way)
         and @positions[entry.way] == position
         and @set_start(entry.key) <= entry.way < @set_start(entry.key) + @ways
     }
@@ -43,7 +41,7 @@ spec fn Store.entries_are_in_their_sets(self) -> Bool {
 spec fn Store.keys_are_unique(self) -> Bool {
   every position, entry in @entries {
     every other in 0..position {
-      if position < @filled and entry.key != empty_key { @entries[other].key != entry.key }
+      if position < @filled { @entries[other].key != entry.key }
     }
   }
 }
@@ -79,4 +77,4 @@ spec fn Store.has_ways_of(self, other: Store) -> Bool {
     and @entries.size == other.entries.size
 }
 
-spec fn Store.is_live(self, way: Int) -> Bool { 0 <= way < @marks.size and @marks[way] > vacant }
+spec fn Store.is_live(self, way: Int) -> Bool { 0 <= way < @marks.size and @marks[way] != vacant }
