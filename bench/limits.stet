@@ -86,6 +86,17 @@ fn edges_of_a_huge_page() {
   insist_kept(edit machine, 0, 262_144, 1)
 }
 
+// With the default limit, unmapping 33 pages is a flush.
+fn unmappings_that_flush() {
+  var machine = Machine(Config { cores: 1, sets: 1 << 20, ways: 16 })
+  machine.switch_to(0, a)
+  repeat_within(2s, 100_000, _ => {
+    load(edit machine, 0, 5, 1)
+    machine.unmap(a, 0, 33)
+    insist(machine.complete(0, a).local_work == :flush, "a long batch is a flush")
+  })
+}
+
 // A has tag 1 and is running. B has tag 2 and a million entries.
 fn beside_a_large_process() -> Machine {
   var machine = roomy_machine()
@@ -283,6 +294,7 @@ fn main() {
   order_of_use_survives()
   buffer_fills_again()
   one_huge_page()
+  unmappings_that_flush()
   jobs_after_a_large_process()
   jobs_after_a_large_unmapping()
 }
