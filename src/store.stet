@@ -15,6 +15,7 @@ pub const max_entries = 1 << 32
 
 // Ways are numbered through the whole buffer, one set after another.
 type Way = Int where 0 <= it < max_entries
+type Position = Int where 0 <= it < max_entries
 type HashShift = Int where 8 <= it < 64
 type Extent = Int where 1 <= it <= max_entries
 
@@ -220,7 +221,7 @@ pub inline fn Store.remove_range(edit self, range: KeyRange, edit slots: Slots) 
         }
       }
 
-      if @find(key) is some(way) { @remove(way, edit slots) }
+      if @find(key) is some(way) { @remove(@positions[way], edit slots) }
     }
   } else {
     // Going backward, the entry that moves into a gap has already been looked at.
@@ -242,8 +243,7 @@ pub inline fn Store.remove_range(edit self, range: KeyRange, edit slots: Slots) 
         not (position <= done < @filled and range.has(entry.key))
       }
 
-      entry = @entries[position]
-      if range.has(entry.key) { @remove(entry.way, edit slots) }
+      if range.has(@entries[position].key) { @remove(position, edit slots) }
     }
   }
 }
@@ -371,28 +371,31 @@ simd fn Store.choose_victim(edit self, start: Way, edit slots: Slots) -> Way {
 }
 
 // The last entry moves into the gap. Its guess goes stale, which costs its next hit a search.
-fn Store.remove(edit self, way: Way, edit slots: Slots) {
-  proved require @is_valid(slots), @is_live(way)
+fn Store.remove(edit self, position: Position, edit slots: Slots) {
+  proved require @is_valid(slots), position < @filled
   claim @is_valid(slots)
   claim @filled == old @filled - 1
-  claim @entries == (old @entries).with_item_at((old @positions)[way], (old @entries)[@filled])
+  claim @entries == (old @entries).with_item_at(position, (old @entries)[@filled])
   claim every key: u64 {
     every frame: Frame {
-      @holds(key, frame) == ((old self).holds(key, frame) and key != (old self).entry(way).key)
+      @holds(key, frame) == ((old self).holds(key, frame) and key != (old @entries)[position].key)
     }
   }
 
-  position = @positions[way]
   entry = @entries[position]
   if entry.has_copy(slots) { slots.clear(entry.slot) }
-  @marks[way] = vacant
+
+  // In a large buffer the ways are far apart. Prefetching lets a pass wait for several at once.
+  @marks.prefetch(entry.way)
+  @marks[entry.way] = vacant
   @filled -= 1
   if position == @filled { return }
 
   last = @entries[@filled]
   @entries[position] = last
-  @positions[last.way] = position
-  if last.has_copy(slots) { @originals[last.slot] = position }
+  @positions.prefetch(last.way)
+  @positions[last.way] = u32(position)
+  if last.has_copy(slots) { @originals[last.slot] = u32(position) }
 }
 
 // Whether searching for each of the range's keys costs less than a pass over the entries. It takes
