@@ -175,7 +175,7 @@ const shapes: List<(Size, Size)> = [
 // Whether C filled the buffer earlier, and if so, how its entries went.
 type Past = new | retired | unmapped_at_once | unmapped_singly | flushed
 
-// How one buffer is made and used. A and B share its entries, and only B's are removed.
+// How one buffer is made and used. A and B share its entries, and the removals are B's.
 data Setup {
   size: PageSize,
   shape: BufferShape,
@@ -186,7 +186,7 @@ data Setup {
 }
 
 data Entry { space: Space, number: Int }
-type Removal = unmap(Size, PageSize) | retire
+type Removal = unmap(Size, PageSize) | unmap_all | retire
 
 fn Setup.draw(size: PageSize, shape: BufferShape, past: Past, edit rng: Rng) -> Setup {
   entries = [0, 1 + rng.below(1536), 1536][rng.below(3)]
@@ -196,8 +196,11 @@ fn Setup.draw(size: PageSize, shape: BufferShape, past: Past, edit rng: Rng) -> 
 
 // Every order of magnitude is as likely as another.
 fn Removal.draw(edit rng: Rng) -> Removal {
-  if rng.below(8) == 0 { return :retire }
-  :unmap(1 + rng.below(1 << rng.below(33)), PageSize.all[rng.below(3)])
+  match rng.below(8) {
+    0 => :retire
+    1 => :unmap_all
+    else => :unmap(1 + rng.below(1 << rng.below(33)), PageSize.all[rng.below(3)])
+  }
 }
 
 fn Setup.machine(self) -> Machine {
@@ -243,13 +246,12 @@ fn Setup.average_time(self, edit machine: Machine, entries: [Entry], removal: Re
     @load(edit machine, entries)
     start = Clock.monotonic()
     match removal {
-      :unmap(count, size) => {
-        machine.unmap(b, 0, count, size)
-        machine.complete(0, b)
-      }
+      :unmap(count, size) => machine.unmap(b, 0, count, size)
+      :unmap_all => machine.unmap_all(b)
       :retire => machine.retire(b)
     }
 
+    machine.complete(0, b)
     spent += Clock.monotonic() - start
   }
 
@@ -265,15 +267,15 @@ fn any_removal(setup: Setup, edit rng: Rng) {
   })
 
   setup.live_through_past(edit machine, entries)
-  for _ in 0..24 {
-    removal = Removal.draw(edit rng)
 
-    // Other programs can only add to a time, so the best of a few tries counts.
+  // A flush would wipe out the past, so those come last.
+  removals = List.filled_by(24, _ => Removal.draw(edit rng))
+  for removal in removals.sorted_by(drawn => drawn == :unmap_all) {
+    // Other programs can only add to a time, so the best try counts.
+    deadline = Clock.monotonic() + 5s
     var best = setup.average_time(edit machine, entries, removal)
-    for _ in 0..20 {
-      if best >= 20us {
-        best = min(best, setup.average_time(edit machine, entries, removal))
-      }
+    while best >= 20us and Clock.monotonic() < deadline {
+      best = min(best, setup.average_time(edit machine, entries, removal))
     }
 
     insist(best < 20us, "{removal} takes under 20us, and not {best}, with {setup}")
