@@ -69,3 +69,13 @@ test "a tag's entries are all dropped, whether the buffer is nearly empty or ful
     }
   }
 }
+
+test "a flush empties every way, whether the buffer is nearly empty or full" {
+  var buffer = Buffer(64, 4)
+  count = each(0, 1, 4, 5, 256)
+  for page in 0..count { buffer.insert(key_of(1, page), 7) }
+  buffer.flush()
+  for page in 0..count { expect buffer.look_up(key_of(1, page)) is none }
+  for page in 0..256 { buffer.insert(key_of(2, page), u64(page)) }
+  for page in 0..256 { expect buffer.look_up(key_of(2, page)) == u64(page) }
+}

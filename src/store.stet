@@ -250,7 +250,7 @@ pub inline fn Store.remove_range(edit self, range: KeyRange, edit slots: Slots) 
 
 // The slots have to be cleared too.
 pub fn Store.clear(edit self) {
-  proved require @has_its_sizes()
+  proved require @has_its_sizes(), @ways_lead_to_entries()
   claim every slots: Slots {
     if slots.is_empty() { @is_valid(slots) }
   }
@@ -259,7 +259,13 @@ pub fn Store.clear(edit self) {
     every frame: Frame { not @holds(key, frame) }
   }
 
-  @marks.fill(vacant)
+  // It takes about as long to clear one entry's mark as 64 in a row.
+  if @marks.size <= @filled * 64 {
+    @marks.fill(vacant)
+  } else {
+    for position in 0..@filled { @vacate(@entries[position].way) }
+  }
+
   @filled = 0
 }
 
@@ -384,10 +390,7 @@ fn Store.remove(edit self, position: Position, edit slots: Slots) {
 
   entry = @entries[position]
   if entry.has_copy(slots) { slots.clear(entry.slot) }
-
-  // In a large buffer the ways are far apart. Prefetching lets a pass wait for several at once.
-  @marks.prefetch(entry.way)
-  @marks[entry.way] = vacant
+  @vacate(entry.way)
   @filled -= 1
   if position == @filled { return }
 
@@ -396,6 +399,12 @@ fn Store.remove(edit self, position: Position, edit slots: Slots) {
   @positions.prefetch(last.way)
   @positions[last.way] = u32(position)
   if last.has_copy(slots) { @originals[last.slot] = u32(position) }
+}
+
+// In a large buffer the ways are far apart. Prefetching lets a pass wait for several at once.
+inline fn Store.vacate(edit self, way: Way) {
+  @marks.prefetch(way)
+  @marks[way] = vacant
 }
 
 // Whether searching for each of the range's keys costs less than a pass over the entries. It takes
