@@ -243,6 +243,7 @@ pub inline fn Store.remove_range(edit self, range: KeyRange, edit slots: Slots) 
         not (position <= done < @filled and range.has(entry.key))
       }
 
+      @entries.prefetch(position - 128)  // The host is slow to read ahead in this direction.
       if range.has(@entries[position].key) { @remove(position, edit slots) }
     }
   }
