@@ -74,6 +74,16 @@ fn time_sized_shootdowns(size: PageSize, sets: Size, ways: Size) {
   })
 }
 
+// The small buffer is very large, and none of its pages is unmapped.
+fn time_huge_unmappings(kept: Int, calls: Int) {
+  var machine = busy_machine(Config { cores: 1, sets: 65_536, ways: 16 })
+  for page in 0..kept { _ = machine.access(0, (1 << 40) + page, (_, _) => 0) }
+  time("huge unmapping, 65536 x 16, {kept} kept", calls, call => {
+    machine.unmap(Space(0), call * 262_144, size: :huge)
+    if machine.complete(0, Space(0)).local_work == :flush { 0 } else { 1 }
+  })
+}
+
 fn time_switches(spaces: Int) {
   var machine = busy_machine(Config { cores: 4, tags: 8 }), rng = random.new(1)
   time("switch, 8 tags, {spaces} spaces", 5_000_000, call => {
@@ -135,6 +145,10 @@ fn main() {
     time_sized_hits(size, BufferShape { sets: 16, ways: 4 }, BufferShape { sets: 8, ways: 4 })
     time_sized_hits(size, BufferShape { sets: 128, ways: 12 }, BufferShape { sets: 128, ways: 4 })
     for (sets, ways) in [(16, 4), (128, 12)] { time_sized_shootdowns(size, sets, ways) }
+  }
+
+  for (kept, calls) in [(0, 200_000), (1536, 200_000), (1 << 20, 200)] {
+    time_huge_unmappings(kept, calls)
   }
 
   for spaces in [8, 1_000_000] { time_switches(spaces) }
