@@ -71,7 +71,7 @@ Every page of a mapping gives the same frame, so add `page % size.pages` yoursel
 Each core has a buffer for each size. The three share its tags, and a full flush empties them all. An access hits if any of them has an entry around its page. If several do, as they may while a mapping changes size, the smallest answers, and only that one counts as used.
 
 ## Ending a process
-Take the process off every core that's running it, and then `retire` its space. There's no need to unmap anything.
+Take the process off every core that's running it, `retire` its space, and then `complete` any batch that it left open. There's no need to unmap anything.
 
 ```stet
 import local/tlb { Config, Machine, Space }
@@ -82,11 +82,13 @@ fn main() {
   job = Space(2)
   machine.switch_to(0, server)
   for core in 0..2 { machine.switch_to(core, job) }
+  machine.unmap(job, 7)  // It never gets to complete this.
 
   // The job exits. Retiring it while a core still runs it would panic.
   machine.switch_to(0, server)
   machine.go_idle(1)
   Console.print("{machine.retire(job)}")  // [0, 1]
+  machine.complete(0, job)  // This frees its batch, if it has one, and disturbs no core.
 
   next = machine.switch_to(0, Space(3))
   Console.print("tag {next.tag}, {next.work}")  // tag 2, nothing
@@ -95,7 +97,9 @@ fn main() {
 
 Each core that has a tag for the space gives it back, and drops that space's entries alone. No core is interrupted, woken or flushed, and no count changes. It takes about 100 ns for each of those cores, or longer with large buffers (see Speed).
 
-The number can be used again at once, and its batches pass a core by until that core runs it again. An open batch stays open, so complete it after retiring if the next owner shouldn't inherit it. Work that an idle core has already put off is still reported and counted when it wakes.
+The number can be used again at once, and its batches pass a core by until that core runs it again. Work that an idle core has already put off is still reported and counted when it wakes.
+
+An open batch stays open, and **keeps its memory until it's completed,** even if you never use the number again. Two million jobs that each leave one page unmapped hold about 250 MB. If you do use the number again, its next owner inherits the batch. Completing it straight after retiring avoids both, and disturbs no core: none does any work, is interrupted or puts work off.
 
 ## Calls
 Cores are numbered from 0, and start out idle. Page numbers are below 2^52, and a frame is any u64.

@@ -323,6 +323,11 @@ pub simd fn Machine.complete(edit self, core: Int, space: Space) -> ignorable Sh
     result == Shootdown {} and identical(@cores, old @cores)
   }
 
+  // Nor does the batch of a space that no core has run, such as one that has just been retired.
+  claim if every other: Int { not (old self).has_run(other, space) } {
+    result == Shootdown {} and identical(@cores, old @cores)
+  }
+
   claim every other: Space {
     @pending_work(other) == if other == space { :nothing } else { (old self).pending_work(other) }
   }
@@ -429,6 +434,8 @@ pub simd fn Machine.complete(edit self, core: Int, space: Space) -> ignorable Sh
 // Ends a space that no core is running, as when a process exits. It needs no unmapping first, and
 // its number can be reused at once. Every core that has a tag for it gives that back, without being
 // interrupted, woken or flushed. Returns those cores, in order.
+//
+// An open batch stays open and keeps its memory. Completing it straight after disturbs no core.
 pub fn Machine.retire(edit self, space: Space) -> ignorable List<Int> {
   claim is_ascending(result)
   claim every core: Int { result.has(core) == (old self).has_run(core, space) }

@@ -3,7 +3,7 @@ import sim
 import tasks
 import tlb {
   Access, BufferShape, Config, Counts, Frame, Interrupt, Machine, Mapping, Page, PageSize,
-  Shootdown, Space, Switch, Tag, page_count,
+  Shootdown, Space, Switch, Tag, Work, page_count,
 }
 
 const a = Space(1)
@@ -168,6 +168,22 @@ test "an open batch stays open, and reaches the number's next owner" {
   expect machine.touch(1, 5, 60) == :miss(60)
   expect machine.complete(0, a).interrupts.map(sent => sent.work) == [:invalidate(1)]
   expect machine.touch(1, 5, none) == :fault
+}
+
+test "completing a batch straight after retiring disturbs no core, and spares the next owner" {
+  var machine = Machine(Config { cores: 2 })
+  machine.run(1, [b, a])
+  expect machine.touch(1, 5, 60) == :miss(60)
+  machine.unmap_all(b)
+  machine.retire(b)
+  is_completed = each(true, false)
+  if is_completed { expect machine.complete(0, b) == Shootdown {} }
+
+  machine.run(1, [b, a])
+  work: Work = if is_completed { :invalidate(1) } else { :flush }
+  expect machine.shoot(b, 9)
+    == Shootdown { interrupts: [Interrupt { from: 0, to: 1, space: b, work }] }
+  expect machine.touch(1, 5, 61) == if is_completed { :hit(60) } else { :miss(61) }
 }
 
 test "a flush that was put off for a retired space still happens" {
