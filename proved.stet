@@ -225,6 +225,15 @@ fn did_flush(shootdown: Shootdown, from: Int, core: Int) -> Bool {
     or shootdown.interrupts.any(sent => sent.to == core and sent.work == :flush)
 }
 
+// This is how README.md ends a process.
+pub fn end_process(edit machine: Machine, core: Int, space: Space) -> Shootdown {
+  // No batch is left open, and no core works, is interrupted or puts work off.
+  claim machine.pending_work(space) == :nothing and result == Shootdown {}
+
+  machine.retire(space)
+  machine.complete(core, space)
+}
+
 pub data BusError {}
 
 // The claim can't go on Machine.access, where it would forbid a caller's walk to allocate. This

@@ -324,7 +324,7 @@ pub simd fn Machine.complete(edit self, core: Int, space: Space) -> ignorable Sh
   }
 
   // Nor does the batch of a space that no core has run, such as one that has just been retired.
-  claim if every other: Int { not (old self).has_run(other, space) } {
+  claim if every other in 0..@cores.size { not (old self).has_run(other, space) } {
     result == Shootdown {} and identical(@cores, old @cores)
   }
 
