@@ -14,12 +14,13 @@ Each holds for small, large and huge pages.
 7. An entry answers only for its own space, and only for the pages of its own mapping.
 8. Retiring a space interrupts no core, and costs no other space an entry.
 9. A core flushes for want of a tag only when none is free.
+10. A long unmapping or a retirement takes time for what a buffer holds now, and not for its empty places or what it once held. That includes an unmapping that becomes a flush.
 
 ## Other rules
 - A space is its number. So a core that's running a space when its `unmap_all` completes is interrupted for the number's next owner too, until its next full flush or the number's retirement.
 - A busy core that has run the space since its last full flush is interrupted, even if it has moved on to another.
 - A shootdown is one step, in which every interruption is sent and handled. The window for stale translations lies between `unmap` and `complete`.
-- Only the sizes of real hardware need to be cheap.
+- Only the sizes of real hardware need to be cheap, and a buffer of up to 16 ways and any number of sets while it's nearly empty. With 1,536 entries or fewer, an unmapping or a retirement averages under 20 µs in it.
 - Tags belong to a core, so a space may have a different one on each. A space that has exited keeps its tag until it's retired, or until that core's next full flush.
 - A core "might hold" a space's entries if it has run the space since its last full flush and the space's last retirement, which is all that a kernel could know. Its buffers aren't searched first.
 - A core that flushes while it's running a space has run that space since the flush. The space's tag becomes 1, which isn't reported until the next switch to it.

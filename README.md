@@ -95,11 +95,11 @@ fn main() {
 }
 ```
 
-Each core that has a tag for the space gives it back, and drops that space's entries alone. No core is interrupted, woken or flushed, and no count changes. It takes about 100 ns for each of those cores, or longer with large buffers (see Speed).
+Each core that has a tag for the space gives it back, and drops that space's entries alone. No core is interrupted, woken or flushed, and no count changes. It takes about 100 ns for each of those cores, or longer if their buffers hold many entries (see Speed).
 
 The number can be used again at once, and its batches pass a core by until that core runs it again. Work that an idle core has already put off is still reported and counted when it wakes.
 
-An open batch stays open, and **keeps its memory until it's completed,** even if you never use the number again. Two million jobs that each leave one page unmapped hold about 250 MB. If you do use the number again, its next owner inherits the batch. Completing it straight after retiring avoids both, and disturbs no core: none does any work, is interrupted or puts work off.
+An open batch stays open, and **keeps its memory until it's completed,** even if you never use the number again. Two million jobs that each leave one page unmapped hold about 260 MB. If you do use the number again, its next owner inherits the batch. Completing it straight after retiring avoids both, and disturbs no core: none does any work, is interrupted or puts work off.
 
 ## Calls
 Cores are numbered from 0, and start out idle. Page numbers are below 2^52, and a frame is any u64.
@@ -160,22 +160,33 @@ Each buffer has 64 slots, and a hit usually looks at just one of them. A buffer 
 | A miss in a full set of 1,024 ways | 1,700 ns, plus your walk |
 | A switch | 27 ns, or 45 ns if each needs a new tag |
 | Unmapping and completing a page | 25 to 50 ns for each core that might hold it |
-| The same for a large or a huge page | 45 or 90 ns, or 1,400 or 2,400 ns with a full 128 × 12 small buffer |
+| The same for a large or a huge page | 45 or 90 ns, or 1,300 ns for either with a full 128 × 12 small buffer |
 | Retiring a space | 100 ns for each core that has a tag for it, or 270 ns each for 4,096 cores |
-| The same with a full 128 × 12 small buffer | 2,000 ns for each core |
+| The same with a full 128 × 12 small buffer | 1,300 ns for each core |
 
 A larger hit costs more because it has to rule out a smaller entry first. A core skips its large and huge buffers unless it has loaded one of them since its last flush.
-
-Retiring looks through each buffer for the space's entries, so its time grows with the places that have been used since the last flush. A 65,536 × 16 buffer takes 2 µs with 1,536 entries, and 2 ms when it's full.
 
 A core takes about 9 KB. A buffer of over 64 entries adds 69 to 101 bytes for each. All of that is allocated at the start, so that an access never has to.
 
 Three settings cost much more when they're far beyond real hardware's:
-- **`ways`.** A miss, a fault, an invalidation and a hit on a larger size each search a whole set, even an empty one. With 1 × 2^20 that takes 100 µs, so model a buffer that never fills with many sets, such as 65,536 × 16.
+- **`ways`.** A miss, a fault and a hit on a larger size each search a whole set, even an empty one. With 1 × 2^20 that takes 100 µs, so model a buffer that never fills with many sets, such as 65,536 × 16. [Very large buffers](#very-large-buffers) has its times for huge pages and for retiring.
 - **`cores`.** Each space that has a tag takes a bit for every core up to the highest that has run it. With eight spaces of their own each, 4,096 cores take 49 MB in all, 16,384 take 320 MB and 65,536 take 2.8 GB. At 16,384, a shootdown or a switch that needs a tag takes up to 400 ns more.
 - **`max_invalidations`.** An idle core keeps 24 bytes for each `unmap` that it sleeps through, until its backlog passes this limit. With 2^32, a million of them and 63 idle cores take 1.5 GB.
 
 package.counts tells the compiler which branches are usual, which saves a caller about a tenth. After changing the code, take it again with `stet build bench/server.stet --profile --for-package -- tmp/server 30`.
+
+### Very large buffers
+A long unmapping, a retirement or a flush takes time for the entries that a buffer holds now, of every space. Its empty places and what it once held cost nothing. With up to 16 ways and up to 1,536 entries, each of them averages under 20 µs in each buffer, however many sets that has. These times are for one core, with a 65,536 × 16 small buffer:
+
+| Call | Empty | With 1,536 entries | Full |
+|-|-|-|-|
+| Unmapping one huge page | 0.05 µs | 1.5 µs | 1 ms |
+| Unmapping five or more huge pages | 0.05 µs | 1.5 µs | 2 ms |
+| Retiring a space | 0.1 µs | 1.6 µs | 2 ms |
+| An unmapping or a retirement that drops every entry | | 4 µs | 7 ms |
+| An unmapping that becomes a flush | 0.1 µs | 1 to 3 µs | 0.1 to 0.4 ms |
+
+Dropping many of 1,536 entries can take up to 15 µs if their pages are a power of two apart, such as 256, since their sets then collide in the host's cache.
 
 ## What's proved and what's tested
 These are proved for every `Config`, every shape of buffer and all three sizes. The first four are proved of a simulator with a page table (proved.stet), which may make any calls in any order.
@@ -190,6 +201,8 @@ The rest are proved of single calls. Your own proofs can use the claims in tlb.s
 - Every interruption is reported. A core's `interrupts_received` goes up exactly when `complete` lists it in `interrupts`. A busy core that's neither listed nor completing the batch is left exactly as it was.
 - An access hits exactly when the core has an entry for the page in the running space. If it has several, the smallest answers. A miss loads an entry for its own mapping's pages alone. If your walk fails, nothing changes.
 - A batch becomes a flush exactly when it's given more than `max_invalidations` mappings. Each counts as one whatever its size, and counts again if you unmap it again. Until then the batch has only the pages that you gave it. Each interruption reports the batch's work, and completing an empty batch disturbs no core.
+- Completing a space's batch straight after retiring it leaves no batch open, and reports no work, interruption or deferral. No core changes.
+- In a buffer of over 64 entries, dropping a range of pages or flushing takes at most 32 steps for each entry that it holds, and 32 more, apart from emptying its 64 slots. A step is about one turn of a loop. The times in Speed are only measured.
 - An access never allocates or frees unless your walk does, even in a copy of a machine. You can claim `never allocates` over it.
 
 Where the proofs stop:
@@ -204,4 +217,4 @@ Where the proofs stop:
   - when an idle core's backlog becomes a flush, and how many invalidations it reports on waking
   - a switch's generation, its tag after a flush, the `deferred` list, that `local_work` reports single invalidations, and how each count but `interrupts_received` goes up
 
-tests/model.tests compares every result, count and call of the walk with a plain version, for all three sizes and buffers of many shapes. tests/rules.tests checks rules 1 to 5 and 7 to 9 of NOTES.md as a simulator would, on random runs, and on every run of six steps in three small worlds. tests/sizes.tests has worked cases of large and huge pages, and tests/retire.tests of retiring. test/large.stet tries 16,384 cores, two million spaces with and without retiring them, a million entries of each size, an unmapping of 2^32 huge pages, and runs of eight million steps against a plain buffer.
+tests/model.tests compares every result, count and call of the walk with a plain version, for all three sizes and buffers of many shapes. tests/rules.tests checks rules 1 to 5 and 7 to 9 of NOTES.md as a simulator would, on random runs, and on every run of six steps in three small worlds. tests/sizes.tests has worked cases of large and huge pages, and tests/retire.tests of retiring. test/large.stet tries 16,384 cores, two million spaces with and without retiring them, a million entries of each size, an unmapping of 2^32 huge pages, and runs of eight million steps against a plain buffer. test/limits.sh runs bench/limits.stet, which has worked cases of a 65,536 × 16 buffer, and checks the 20 µs on unmappings, retirements and flushes that it draws for buffers of many shapes and pasts.
