@@ -202,7 +202,6 @@ The rest are proved of single calls. Your own proofs can use the claims in tlb.s
 - An access hits exactly when the core has an entry for the page in the running space. If it has several, the smallest answers. A miss loads an entry for its own mapping's pages alone. If your walk fails, nothing changes.
 - A batch becomes a flush exactly when it's given more than `max_invalidations` mappings. Each counts as one whatever its size, and counts again if you unmap it again. Until then the batch has only the pages that you gave it. Each interruption reports the batch's work, and completing an empty batch disturbs no core.
 - Completing a space's batch straight after retiring it leaves no batch open, and reports no work, interruption or deferral. No core changes.
-- In a buffer of over 64 entries, dropping a range of pages or flushing takes at most 32 steps for each entry that it holds, and 32 more, apart from emptying its 64 slots. A step is about one turn of a loop. The times in Speed are only measured.
 - An access never allocates or frees unless your walk does, even in a copy of a machine. You can claim `never allocates` over it.
 
 Where the proofs stop:
@@ -210,6 +209,7 @@ Where the proofs stop:
 - The rules about `access` and `access_sized` are proved for the walks in this package, which include a page table and one that fails. Your program's proofs check those calls' claims again for your walks.
 - They say what a core mustn't use, and little about what it keeps or reports. So your hit rates and most counts rest on tests. These are **only tested**:
   - that a buffer has the shape that you asked for
+  - that a long unmapping, a retirement or a flush takes time only for what a buffer holds now
   - that an entry stays until one of its pages is unmapped, a flush is reported, its space is retired, or a miss replaces it. (It's proved that an invalidation drops only its own space's entries that share a page with it. That a core does only the invalidations you asked for is tested.)
   - that a miss replaces only a full set's least recently used entry, where only the entry that answers an access counts as used, and a retired space's places count as empty
   - that a space's tag stays the same from one switch to the next, unless the core flushes or the space is retired

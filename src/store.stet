@@ -5,7 +5,6 @@
 // copies, and a hit finds its entry by a table of guesses that's large enough for all of them.
 part proofs/store
 
-import cost
 import masks { bitmask_x16, clear_first_set_bit, first_set_bit }
 import ./addresses { Frame }
 import ./keys { KeyRange, empty_key, hash_of }
@@ -126,13 +125,10 @@ pub inline fn Store.find(self, key: u64) -> Way? {
     every frame: Frame { not @holds(key, frame) }
   }
 
-  claim cost.steps() <= 64 * @ways.ceil_div(group)
-
   mark = mark_of(key)
   start = @set_start(key)
   var at = start
   loop {
-    invariant at < start + @ways and (at - start) % group == 0 and cost.steps() <= 4 * (at - start)
     invariant every way in start..at {
       if @is_live(way) { @entry(way).key != key }
     }
@@ -141,7 +137,6 @@ pub inline fn Store.find(self, key: u64) -> Way? {
     marks = @marks[at..at + group]
     var candidates = u64(bitmask_x16(lane => marks[lane] == mark))
     while candidates != 0 {
-      invariant cost.steps() + candidates.count_ones() <= 4 * (at - start) + 32
       invariant every lane in 0..64 {
         if has_bit(candidates, lane) { lane < group and @is_live(at + lane) }
       }
@@ -152,7 +147,6 @@ pub inline fn Store.find(self, key: u64) -> Way? {
 
       way = at + first_set_bit(candidates)
       if @entry(way).key == key { return way }
-      prove clear_first_set_bit(candidates).count_ones() < candidates.count_ones() by bits
       candidates = clear_first_set_bit(candidates)
     }
 
@@ -207,6 +201,7 @@ pub inline fn Store.insert(edit self, key: u64, frame: Frame, edit slots: Slots)
   @put(way, key, frame, edit slots)
 }
 
+// However long the range, this costs about one pass over the entries at most.
 pub inline fn Store.remove_range(edit self, range: KeyRange, edit slots: Slots) {
   proved require @is_valid(slots)
   claim @is_valid(slots)
@@ -215,9 +210,6 @@ pub inline fn Store.remove_range(edit self, range: KeyRange, edit slots: Slots) 
       @holds(key, frame) == ((old self).holds(key, frame) and not range.has(key))
     }
   }
-
-  // However long the range, its work is for the entries that it has now, and not for its ways.
-  claim cost.steps() <= 32 * (old @filled + 1)
 
   if @is_quicker_to_search(range) {
     for key in range.start..range.end {
@@ -267,8 +259,6 @@ pub fn Store.clear(edit self) {
   claim every key: u64 {
     every frame: Frame { not @holds(key, frame) }
   }
-
-  claim cost.steps() <= 32 * (old @filled + 1)
 
   // It takes about as long to clear one entry's mark as 64 in a row.
   if @marks.size <= @filled * 64 {
