@@ -95,11 +95,11 @@ fn main() {
 }
 ```
 
-Each core that has a tag for the space gives it back, and drops that space's entries alone. No core is interrupted, woken or flushed, and no count changes. It takes about 100 ns for each of those cores, or longer if their buffers hold many entries (see Speed).
+Each core that has a tag for the space gives it back, and drops that space's entries alone, at once, even if it's idle. No core is interrupted, woken or flushed, and no count changes. It takes about 100 ns for each of those cores, or longer if their buffers hold many entries (see Speed).
 
 The number can be used again at once, and its batches pass a core by until that core runs it again. Work that an idle core has already put off is still reported and counted when it wakes.
 
-An open batch stays open, and **keeps its memory until it's completed,** even if you never use the number again. Two million jobs that each leave one page unmapped hold about 260 MB. If you do use the number again, its next owner inherits the batch. Completing it straight after retiring avoids both, and disturbs no core: none does any work, is interrupted or puts work off.
+An open batch stays open, and **keeps its memory until it's completed,** even if you never use the number again. Two million jobs that each leave one page unmapped hold about 260 MB. If you do use the number again, its next owner inherits the batch, which then drops that owner's pages and interrupts its cores. Completing it straight after retiring avoids both, and disturbs no core: none does any work, is interrupted or puts work off.
 
 ## Calls
 Cores are numbered from 0, and start out idle. Page numbers are below 2^52, and a frame is any u64.
@@ -111,7 +111,7 @@ Cores are numbered from 0, and start out idle. Page numbers are below 2^52, and 
 | `access(core, page, walk)` | Returns `:hit(frame)`, `:miss(frame)` or `:fault`. Calls your `walk` unless it's a hit. What that finds is small, but an entry of any size can hit. |
 | `access_sized(core, page, walk)` | The same, with a `Mapping { frame, size }` in place of each frame. |
 | `unmap(space, first, count = 1, size = :small)` | Adds `count` mappings of that size to the space's batch. `first` is a multiple of the size. Use it for a changed mapping too. Cores can still use the old translations. |
-| `unmap_all(space)` | Adds every page. Once that's completed, the number can be reused, though `retire` is the cheaper way to end a process. Switch cores away from the space first, or they'll be interrupted for the number's next owner. |
+| `unmap_all(space)` | Adds every page. Once that's completed, the number can be reused, though `retire` is the cheaper way to end a process. Switch cores away from the space first, or they'll be interrupted for the number's next owner, until their next full flush or the number's retirement. |
 | `complete(core, space)` | Carries out the batch. Returns the core's `local_work`, the `interrupts` sent and the cores that `deferred`. |
 | `retire(space)` | Ends a space that no core is running. Returns the cores that gave a tag back, in order. |
 | `running(core)`, `counts(core)`, `has_core(core)` | Return a core's space, its totals, and whether it exists. |
@@ -121,12 +121,12 @@ Cores are numbered from 0, and start out idle. Page numbers are below 2^52, and 
 |-|-|-|
 | `cores` | | At least 1. |
 | `sets`, `ways` | 16, 4 | The small buffer's shape. `sets` is a power of two, and there are at most 2^32 entries. A full set replaces its least recently used entry. |
-| `tags` | 8 | The tags on each core, from 1 to 4095. |
+| `tags` | 8 | The tags on each core, from 1 to 4095. A space may have a different tag on each core. |
 | `max_invalidations` | 32 | The most mappings to invalidate singly, up to 2^32. With 0, every batch is a flush. |
 
 `Machine(config, large, huge)` also takes a `BufferShape { sets, ways }` for each of the other buffers, under the same limits. They default to 8 × 4 and 1 × 4. The low bits of a mapping's number, which is its first page divided by its size, choose its set.
 
-A number outside these ranges panics, and so does an access by an idle core, or retiring a space that a core is running.
+A number outside these ranges panics, and so does an access by an idle core, or retiring a space that a core is running. That last panic comes before any core has given its tag back.
 
 ## How it chooses
 A space that needs a tag gets the core's lowest free one, whether it was given back or never used. When none is free, the core flushes its buffers and starts a new generation, without involving any other core. Every other full flush starts a generation too.
