@@ -9,6 +9,11 @@ fn Machine.touch(edit self, core: Int, page: Page, frame: Frame?) -> Access {
   @access(core, page, (_, _) => frame)
 }
 
+// Accesses some pages in order, each of which has to miss, and loads them as frame 70.
+fn Machine.load(edit self, core: Int, first: Page, count: Size = 1) {
+  for page in first..first + count { expect @touch(core, page, 70) == :miss(70) }
+}
+
 test "a miss walks the page table, and a hit doesn't" {
   var machine = Machine(Config { cores: 1 })
   machine.switch_to(0, shell)
@@ -262,4 +267,102 @@ test "every tag keeps its own entries, up to the last" {
     machine.switch_to(0, Space(space))
     expect machine.touch(0, 7, none) == if space % 2 == 1 { :fault } else { :hit(u64(space)) }
   }
+}
+
+test "an idle core can complete a batch, and puts off its own share" {
+  var machine = Machine(Config { cores: 2 })
+  for core in 0..2 {
+    machine.switch_to(core, editor)
+    machine.load(core, 5)
+  }
+
+  machine.go_idle(0)
+  expect machine.shoot(editor, 5) == Shootdown {
+    interrupts: [Interrupt { from: 0, to: 1, space: editor, work: :invalidate(1) }],
+    deferred: [0],
+  }
+
+  expect machine.switch_to(0, editor) == Switch { tag: 1, generation: 0, work: :invalidate(1) }
+  for core in 0..2 { machine.load(core, 5) }
+  expect machine.counts(0) is Counts { deferrals: 1, interrupts_received: 0, .. }
+  expect machine.counts(1) is Counts { deferrals: 0, interrupts_received: 1, .. }
+}
+
+test "a page counts each time that it's unmapped, even if it was never loaded" {
+  var machine = Machine(Config { cores: 1, max_invalidations: 2 })
+  machine.switch_to(0, editor)
+  machine.load(0, 5, 2)
+  for _ in 0..2 { machine.unmap(editor, 5) }
+  expect machine.complete(0, editor) == Shootdown { local_work: :invalidate(2) }
+  expect machine.touch(0, 6, 71) == :hit(70)
+  for _ in 0..3 { machine.unmap(editor, 9) }
+  expect machine.complete(0, editor) == Shootdown { local_work: :flush }
+  machine.load(0, 6)
+  expect machine.counts(0) == Counts { hits: 1, misses: 3, invalidations: 2, flushes: 1 }
+}
+
+test "unmapping no pages isn't a flush, even with a limit of 0" {
+  var machine = Machine(Config { cores: 2, max_invalidations: 0 })
+  machine.switch_to(1, editor)
+  large = Mapping { frame: 70, size: :large }
+  expect machine.access_sized(1, 600, (_, _) => large) == :miss(large)
+  expect machine.shoot(editor, 600, 0) == Shootdown {}
+  expect machine.access_sized(1, 600, (_, _) => large) == :hit(large)
+  expect machine.shoot(editor, 5)
+    == Shootdown { interrupts: [Interrupt { from: 0, to: 1, space: editor, work: :flush }] }
+  expect machine.access_sized(1, 600, (_, _) => large) == :miss(large)
+}
+
+test "a fault replaces nothing" {
+  ways = each(2, 80)
+  var machine = Machine(Config { cores: 1, sets: 1, ways })
+  machine.switch_to(0, editor)
+  machine.load(0, 0, ways)
+  expect machine.touch(0, 100, none) == :fault
+  expect machine.touch(0, 0, 71) == :hit(70)
+  machine.load(0, 101)
+  expect machine.touch(0, 0, 71) == :hit(70)
+  expect machine.touch(0, 1, 71) == :miss(71)
+}
+
+test "a flush leaves another space's batch open" {
+  var machine = Machine(Config { cores: 3 })
+  for space in [shell, editor] { machine.switch_to(1, space) }
+  for space in [editor, shell] { machine.switch_to(2, space) }
+  machine.unmap(shell, 5)
+  machine.unmap_all(editor)
+  flushes = [1, 2].map(to => Interrupt { from: 0, to, space: editor, work: :flush })
+  expect machine.complete(0, editor) == Shootdown { interrupts: flushes }
+
+  machine.load(2, 5)
+  expect machine.complete(0, shell)
+    == Shootdown { interrupts: [Interrupt { from: 0, to: 2, space: shell, work: :invalidate(1) }] }
+  expect machine.touch(2, 5, 71) == :miss(71)
+}
+
+test "the order of use survives an unmapping" {
+  var machine = Machine(Config { cores: 1, sets: 1, ways: 80 })
+  machine.switch_to(0, editor)
+  machine.load(0, 0, 80)
+  expect machine.touch(0, 10, 71) == :hit(70)
+  expect machine.shoot(editor, 0, 10) == Shootdown { local_work: :invalidate(10) }
+  machine.load(0, 100, 11)
+  for page in [10, 12, 79] { expect machine.touch(0, page, 71) == :hit(70) }
+  expect machine.touch(0, 11, 71) == :miss(71)
+  expect machine.counts(0) == Counts { hits: 4, misses: 92, invalidations: 10 }
+}
+
+test "a copy of a machine goes its own way" {
+  var original = Machine(Config { cores: 1, ways: each(4, 12) })
+  original.switch_to(0, editor)
+  expect original.touch(0, 5, 7) == :miss(7)
+
+  var twin = copy original
+  twin.go_idle(0)
+  expect twin.retire(editor) == [0]
+  twin.switch_to(0, editor)
+  expect twin.touch(0, 5, 8) == :miss(8)
+  expect original.touch(0, 5, 8) == :hit(7)
+  expect twin.counts(0) == Counts { misses: 2 }
+  expect original.counts(0) == Counts { misses: 1, hits: 1 }
 }
