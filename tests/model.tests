@@ -123,6 +123,22 @@ fn PlainMachine.retire(edit self, space: Space) -> List<Int> {
   holders
 }
 
+// Stands in for a page table, and remembers what it was asked.
+data Walk { mapped: Mapping?, calls: List<(Space, Int)> = [] }
+
+fn Walk.find(edit self, space: Space, page: Int) -> Mapping? {
+  @calls.push((space, page))
+  @mapped
+}
+
+fn without_size(access: SizedAccess) -> Access {
+  match access {
+    :hit(mapping) => :hit(mapping.frame)
+    :miss(mapping) => :miss(mapping.frame)
+    :fault => :fault
+  }
+}
+
 // Each method makes one call on both machines, and expects the same answer.
 type Pair { machine: Machine, plain: PlainMachine, time: Int = 0 }
 
@@ -146,49 +162,37 @@ fn Pair.go_idle(edit self, core: Int) {
   @plain.cores[core].running = none
 }
 
-fn Pair.access(edit self, core: Int, page: Int) {
+// Given the size that a walk would find, this calls `access_sized`. Without one it calls `access`.
+fn Pair.access(edit self, core: Int, page: Int, size: PageSize? = none) {
   space = @plain.cores[core].running else return
   @time += 1
-  mapped = if @time % 7 == 6 { none } else { some(u64(@time)) }
-  small = mapped.map(frame => Mapping { frame, size: :small })
-  expected: Access = match @plain.cores[core].access(space, page, small) {
-    :hit(mapping) => :hit(mapping.frame)
-    :miss(mapping) => :miss(mapping.frame)
-    :fault => :fault
+  is_mapped = @time % 7 != 6
+  mapped = if is_mapped {
+    some(Mapping { frame: u64(@time), size: size else :small })
+  } else {
+    none
   }
 
-  var walks = List<(Space, Int)>()
-  access = @machine.access(core, page, (walked_space, walked_page) => {
-    walks.push((walked_space, walked_page))
-    mapped
-  })
+  expected = @plain.cores[core].access(space, page, mapped)
 
-  expect access == expected
+  var walk = Walk { mapped }
+  if size is none {
+    access = @machine.access(core, page, (walked, wanted) => walk.find(walked, wanted)?.frame)
+    expect access == without_size(expected)
+  } else {
+    access = @machine.access_sized(core, page, (walked, wanted) => walk.find(walked, wanted))
+    expect access == expected
+  }
 
   // A walk may set accessed bits or count cycles, so a needless one is a wrong answer too.
-  if access is :hit(_) { expect walks.is_empty() } else { expect walks == [(space, page)] }
+  if expected is :hit(_) {
+    expect walk.calls.is_empty()
+  } else {
+    expect walk.calls == [(space, page)]
+  }
 }
 
-fn Pair.access_sized(edit self, core: Int, page: Int, size: PageSize) {
-  space = @plain.cores[core].running else return
-  @time += 1
-  mapped = if @time % 7 == 6 { none } else { some(Mapping { frame: u64(@time), size }) }
-  var walks = List<(Space, Int)>()
-  access = @machine.access_sized(core, page, (walked_space, walked_page) => {
-    walks.push((walked_space, walked_page))
-    mapped
-  })
-
-  expect access == @plain.cores[core].access(space, page, mapped)
-  if access is :hit(_) { expect walks.is_empty() } else { expect walks == [(space, page)] }
-}
-
-fn Pair.unmap(edit self, space: Space, first: Int, count: Int) {
-  @machine.unmap(space, first, count)
-  @plain.open.push(Unmapping { space, first, count, size: :small })
-}
-
-fn Pair.unmap_around(edit self, space: Space, page: Int, most: Int, size: PageSize) {
+fn Pair.unmap(edit self, space: Space, page: Int, most: Int, size: PageSize = :small) {
   (first, count) = run_at(page, most, size)
   @machine.unmap(space, first, count, size)
   @plain.open.push(Unmapping { space, first, count, size })
@@ -229,9 +233,8 @@ fn compare(take pair: Pair, run: [Step]) {
       :unmap(space, first, count) => pair.unmap(Space(space), first, count)
       :unmap_all(space) => pair.unmap_all(Space(space))
       :complete(core, space) => pair.complete(core, Space(space))
-      :access_sized(core, place, size) => pair.access_sized(core, place.page(), size)
-      :unmap_sized(space, place, count, size) =>
-        pair.unmap_around(Space(space), place.page(), count, size)
+      :access_sized(core, place, size) => pair.access(core, place.page(), size)
+      :unmap_sized(space, place, count, size) => pair.unmap(Space(space), place.page(), count, size)
       :retire(space) => pair.retire(Space(space))
     }
 
@@ -302,9 +305,9 @@ fn compare_under_pressure(take pair: Pair, edit rng: Rng) {
     match rng.below(1000) {
       0 => pair.unmap_all(space)
       1..=3 => pair.go_idle(0)
-      4..=6 => pair.unmap(space, page, min(rng.below(400), page_count - page))
+      4..=6 => pair.unmap(space, page, rng.below(400))
       7..=20 => pair.switch_to(0, space)
-      21..=45 => pair.unmap(space, page, min(rng.below(9), page_count - page))
+      21..=45 => pair.unmap(space, page, rng.below(9))
       46..=90 => pair.complete(0, space)
       else => pair.access(0, page)
     }
@@ -347,13 +350,13 @@ fn compare_sizes_under_pressure(take pair: Pair, edit rng: Rng, retires: Bool = 
     match rng.below(1000) {
       0 => pair.unmap_all(space)
       1..=3 => pair.go_idle(0)
-      4..=6 => pair.unmap_around(space, page, rng.below(600), PageSize.all[rng.below(3)])
+      4..=6 => pair.unmap(space, page, rng.below(600), PageSize.all[rng.below(3)])
       7..=15 => pair.switch_to(0, space)
-      16..=40 => pair.unmap_around(space, page, rng.below(3), PageSize.all[rng.below(3)])
+      16..=40 => pair.unmap(space, page, rng.below(3), PageSize.all[rng.below(3)])
       41..=80 => pair.complete(0, space)
       81..=120 => pair.access(0, page)
       121..=123 if retires => pair.retire(space)
-      else => pair.access_sized(0, page, size)
+      else => pair.access(0, page, size)
     }
 
     pair.compare_cores()
@@ -378,7 +381,7 @@ test "it agrees with the plain version once a buffer of larger entries has gone 
   for size in [PageSize.large, PageSize.huge] {
     var pair = one_core(16, 4, (shape, shape))
     pair.switch_to(0, Space(0))
-    for time in 0..1200 { pair.access_sized(0, time % 80 * size.pages, size) }
+    for time in 0..1200 { pair.access(0, time % 80 * size.pages, size) }
     compare_sizes_under_pressure(pair, edit rng)
   }
 }

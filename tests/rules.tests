@@ -1,7 +1,7 @@
 // Checks rules 1 to 5 and 7 to 9 in NOTES.md as a simulator would, knowing nothing of how the
 // machine chooses its work. So a mistake that the plain version shares is still caught here.
 import random { Rng }
-import tlb { Config, Machine, Mapping, PageSize, Space, Work, page_count }
+import tlb { Access, Config, Machine, Mapping, PageSize, SizedAccess, Space, Work, page_count }
 import ./steps {
   LargerShape, Place, Shape, Step, cores, long_run, pages, retiring_run, run_at, sized_run, spaces,
   start_of,
@@ -25,17 +25,10 @@ fn Observer.follow(edit self, step: Step) {
     :go_idle(core) => @machine.go_idle(core)
     :access(core, page) => @access(core, page)
     :unmap(space, first, count) => @unmap(Space(space), first, count)
-    :unmap_all(space) => {
-      @machine.unmap_all(Space(space))
-      @note_unmapping(Space(space), 0, page_count)
-    }
+    :unmap_all(space) => @unmap_all(Space(space))
     :complete(core, space) => @complete(core, Space(space))
-    :access_sized(core, place, size) => @access_sized(core, place.page(), size)
-    :unmap_sized(space, place, most, size) => {
-      (first, count) = run_at(place.page(), most, size)
-      @machine.unmap(Space(space), first, count, size)
-      @note_unmapping(Space(space), first, count * size.pages)
-    }
+    :access_sized(core, place, size) => @access(core, place.page(), size)
+    :unmap_sized(space, place, count, size) => @unmap(Space(space), place.page(), count, size)
     :retire(space) => @retire(Space(space))
   }
 }
@@ -82,9 +75,15 @@ fn Observer.hits(self, core: Int, space: Space) -> List<Mapping?> {
     .map(walk => trial.access_sized(core, walk.first, (_, _) => none).mapping())
 }
 
-fn Observer.unmap(edit self, space: Space, first: Int, count: Int) {
-  @machine.unmap(space, first, count)
-  @note_unmapping(space, first, count)
+fn Observer.unmap(edit self, space: Space, page: Int, most: Int, size: PageSize = :small) {
+  (first, count) = run_at(page, most, size)
+  @machine.unmap(space, first, count, size)
+  @note_unmapping(space, first, count * size.pages)
+}
+
+fn Observer.unmap_all(edit self, space: Space) {
+  @machine.unmap_all(space)
+  @note_unmapping(space, 0, page_count)
 }
 
 fn Observer.note_work(edit self, core: Int, work: Work) {
@@ -101,34 +100,46 @@ fn Observer.note_unmapping(edit self, space: Space, first: Int, count: Int) {
   }
 }
 
-fn Observer.access(edit self, core: Int, page: Int) {
+// Given the size that a walk would find, this calls `access_sized`. Without one it calls `access`.
+fn Observer.access(edit self, core: Int, page: Int, size: PageSize? = none) {
   space = @machine.running(core) else return
-  match @machine.access(core, page, (_, _) => u64(@walks.size)) {
-    :hit(frame) => @walks[Int(frame)].check_hit(space, page)
-    :miss(_) => @walks.push(Translation { space, first: page, size: :small })
+  mapped = Mapping { frame: u64(@walks.size), size: size else :small }
+  access = if size is none {
+    @with_size(@machine.access(core, page, (_, _) => mapped.frame))
+  } else {
+    @machine.access_sized(core, page, (_, _) => mapped)
+  }
+
+  match access {
+    :hit(found) => @check_hit(space, page, found)
+    :miss(found) =>
+      @walks.push(Translation { space, first: start_of(page, found.size), size: found.size })
     :fault => panic("every walk finds a frame")
   }
 }
 
-// With no size, the page isn't mapped.
-fn Observer.access_sized(edit self, core: Int, page: Int, mapped: PageSize?) {
-  space = @machine.running(core) else return
-  found = mapped.map(size => Mapping { frame: u64(@walks.size), size })
-  match @machine.access_sized(core, page, (_, _) => found) {
-    :hit(Mapping { frame, size }) => {
-      @walks[Int(frame)].check_hit(space, page)
-      expect @walks[Int(frame)].size == size
-    }
-    :miss(Mapping { size, .. }) =>
-      @walks.push(Translation { space, first: start_of(page, size), size })
-    :fault => expect mapped is none
+// `access` doesn't say how large an entry is, so a hit is given the size that its frame came with.
+fn Observer.with_size(self, access: Access) -> SizedAccess {
+  match access {
+    :hit(frame) => :hit(Mapping { frame, size: @walks[Int(frame)].size })
+    :miss(frame) => :miss(Mapping { frame, size: :small })
+    :fault => :fault
   }
 }
 
-fn Translation.check_hit(self, space: Space, page: Int) {
-  expect @standing != :gone                     // Rule 1
-  expect @space == space                        // Rule 2
-  expect @first <= page < @first + @size.pages  // Rule 7
+// Tries a page that isn't mapped, so that nothing is loaded.
+fn Observer.peek(edit self, core: Int, page: Int) {
+  space = @machine.running(core) else return
+  access = @machine.access_sized(core, page, (_, _) => none)
+  if access is :hit(found) { @check_hit(space, page, found) } else { expect access == :fault }
+}
+
+fn Observer.check_hit(self, space: Space, page: Int, found: Mapping) {
+  walk = @walks[Int(found.frame)]
+  expect walk.standing != :gone                             // Rule 1
+  expect walk.space == space                                // Rule 2
+  expect walk.first <= page < walk.first + walk.size.pages  // Rule 7
+  expect walk.size == found.size
 }
 
 fn Observer.complete(edit self, core: Int, space: Space) {
@@ -155,7 +166,7 @@ fn Observer.probe(self) {
     var trial = copy self
     for core in 0..cores {
       trial.follow(:switch_to(core, space))
-      for place in @places { trial.access_sized(core, place.page(), none) }
+      for place in @places { trial.peek(core, place.page()) }
       for page in 0..pages { trial.access(core, page) }
       expect trial.machine.counts(core).interrupts_received == trial.reported[core]  // Rule 5
     }
