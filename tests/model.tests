@@ -5,7 +5,7 @@ import tlb {
   SizedAccess, Space, Switch, Work, page_count,
 }
 import ./steps {
-  LargerShape, Shape, Step, cores, long_run, retiring_run, run_at, sized_run, start_of,
+  LargerShape, Shape, Step, cores, long_run, retiring_run, run_at, sized_run, start_of, warm_up,
 }
 
 data Entry { space: Space, first: Int, end: Int, set: Int, mapping: Mapping }
@@ -290,6 +290,15 @@ fn one_core(sets: Size, ways: Size, larger: (BufferShape, BufferShape)? = none) 
   Pair(Config { cores: 1, sets, ways, tags: 3, max_invalidations: 1000 }, larger)
 }
 
+// Sends the buffer of this size direct. It needs room for 80 entries.
+fn Pair.go_direct(edit self, size: PageSize? = none) {
+  mapped = size else :small
+  @switch_to(0, Space(0))
+  for number in warm_up(80, @plain.cores[0].shapes[Int(mapped)].ways) {
+    @access(0, number * mapped.pages, size)
+  }
+}
+
 // Fills a buffer several times over, from far-apart regions that include the first and last pages.
 fn compare_under_pressure(take pair: Pair, edit rng: Rng) {
   Config { sets, ways, .. } = pair.machine.config
@@ -325,10 +334,9 @@ test "it agrees with the plain version once many hot pages have made a buffer go
   seed: u64,
 ) {
   var rng = random.new(seed)
-  for (sets, ways, hot_uses) in [(1, 80, 1200), (8, 10, 4600)] {
+  for (sets, ways) in [(1, 80), (8, 10)] {
     var pair = one_core(sets, ways)
-    pair.switch_to(0, Space(0))
-    for time in 0..hot_uses { pair.access(0, time % 80) }
+    pair.go_direct()
     compare_under_pressure(pair, edit rng)
   }
 }
@@ -380,8 +388,7 @@ test "it agrees with the plain version once a buffer of larger entries has gone 
   shape = BufferShape { sets: 1, ways: 80 }
   for size in [PageSize.large, PageSize.huge] {
     var pair = one_core(16, 4, (shape, shape))
-    pair.switch_to(0, Space(0))
-    for time in 0..1200 { pair.access(0, time % 80 * size.pages, size) }
+    pair.go_direct(size)
     compare_sizes_under_pressure(pair, edit rng)
   }
 }
@@ -398,8 +405,7 @@ test "it agrees with the plain version as spaces are retired from buffers of rea
   }
 
   var direct = one_core(1, 80)
-  direct.switch_to(0, Space(0))
-  for time in 0..1200 { direct.access(0, time % 80) }
+  direct.go_direct()
   compare_sizes_under_pressure(direct, edit rng, retires: true)
 }
 

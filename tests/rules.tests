@@ -4,7 +4,7 @@ import random { Rng }
 import tlb { Access, Config, Machine, Mapping, PageSize, SizedAccess, Space, Work, page_count }
 import ./steps {
   LargerShape, Place, Shape, Step, cores, long_run, pages, retiring_run, run_at, sized_run, spaces,
-  start_of,
+  start_of, warm_up,
 }
 
 type Standing = mapped | being_unmapped | gone
@@ -246,12 +246,15 @@ fn Observer.run_crowded(edit self, edit rng: Rng) {
 
 test "the rules hold in large buffers, whether they make copies or go direct" (seed: u64) {
   var rng = random.new(seed)
-  for (sets, ways, hot_uses) in [(1, 65, 0), (32, 3, 0), (128, 12, 0), (1, 80, 1200)] {
+  once = List.filled_by(crowded_pages, page => page)
+  until_direct = warm_up(crowded_pages, ways: 80)
+  cases = [(1, 65, once), (32, 3, once), (128, 12, once), (1, 80, until_direct)]
+  for (sets, ways, first_pages) in cases {
     config = Config { cores, sets, ways, tags: 3, max_invalidations: 150 }
     var observer = Observer { machine: Machine(config) }
     for core in 0..cores {
       observer.switch_to(core, Space(0))
-      for time in 0..crowded_pages + hot_uses { observer.access(core, time % crowded_pages) }
+      for page in first_pages { observer.access(core, page) }
     }
 
     observer.run_crowded(edit rng)

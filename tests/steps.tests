@@ -95,3 +95,16 @@ pub fn retiring_run(seed: u64) -> List<Step> {
 
   run
 }
+
+// The mappings' numbers to access, in order, so that a buffer with this many ways goes direct (see
+// src/store.stet). They go round more mappings than it has slots, so each hit has to search a set.
+// src/store.tests checks that this is enough.
+pub fn warm_up(mappings: Size, ways: Size) -> List<Int> {
+  require mappings > 64
+
+  // It goes direct after searching 4,096 groups of 16 ways. The spare rounds load the mappings,
+  // even if some walks fault, and then use the buffer while it's direct.
+  searches = 4096 / ways.ceil_div(16)
+  spare_rounds = 8
+  List.filled_by(searches + spare_rounds * mappings, time => time % mappings)
+}
