@@ -7,6 +7,7 @@ import tlb {
 import ./steps {
   LargerShape, Shape, Step, cores, long_run, retiring_run, run_at, sized_run, start_of, warm_up,
 }
+import ./workloads { Target, Workload, all_sizes, many_spaces, small_pages }
 
 data Entry { space: Space, first: Int, end: Int, set: Int, mapping: Mapping }
 data Unmapping { space: Space, first: Int, count: Int, size: PageSize }
@@ -215,13 +216,16 @@ fn Pair.retire(edit self, space: Space) {
   expect @machine.retire(space) == @plain.retire(space)
 }
 
-fn Pair.compare_cores(self) {
-  for number, core in @plain.cores {
-    expect @machine.counts(number) == core.counts and @machine.running(number) == core.running
-    for at, size in PageSize.all {
-      expect @machine.counts_for(number, size) == core.size_counts[at]
-    }
+fn Pair.compare_core(self, number: Int) {
+  core = @plain.cores[number]
+  expect @machine.counts(number) == core.counts and @machine.running(number) == core.running
+  for at, size in PageSize.all {
+    expect @machine.counts_for(number, size) == core.size_counts[at]
   }
+}
+
+fn Pair.compare_cores(self) {
+  for number in 0..@plain.cores.size { @compare_core(number) }
 }
 
 fn compare(take pair: Pair, run: [Step]) {
@@ -240,6 +244,30 @@ fn compare(take pair: Pair, run: [Step]) {
 
     pair.compare_cores()
   }
+}
+
+fn compare_under(take pair: Pair, workload: Workload, edit rng: Rng) {
+  for _ in 0..2000 {
+    core = rng.below(pair.plain.cores.size)
+    space = workload.draw_space(edit rng)
+    Target { page, size } = workload.draw_target(edit rng)
+    if pair.machine.running(core) is none and rng.below(20) == 0 { pair.switch_to(core, space) }
+    match workload.draw_call(edit rng) {
+      :switch_to => pair.switch_to(core, space)
+      :go_idle => pair.go_idle(core)
+      :access => pair.access(core, page, size)
+      :access_without_size => pair.access(core, page)
+      :unmap(limit) => pair.unmap(space, page, rng.below(limit))
+      :unmap_sized(limit) => pair.unmap(space, page, rng.below(limit), PageSize.all[rng.below(3)])
+      :unmap_all => pair.unmap_all(space)
+      :complete => pair.complete(core, space)
+      :retire => pair.retire(space)
+    }
+
+    pair.compare_core(core)
+  }
+
+  pair.compare_cores()
 }
 
 test "it agrees with the plain version" (shape: Shape, run: List<Step>) {
@@ -290,6 +318,13 @@ fn one_core(sets: Size, ways: Size, larger: (BufferShape, BufferShape)? = none) 
   Pair(Config { cores: 1, sets, ways, tags: 3, max_invalidations: 1000 }, larger)
 }
 
+// Each of its three buffers has a different one of the real shapes.
+fn one_core_of_drawn_shapes(edit rng: Rng) -> Pair {
+  shapes = real_shapes.map(((sets, ways)) => BufferShape { sets, ways })
+  [small, large, huge] = rng.sample(shapes, 3) else panic("there are more than three shapes")
+  one_core(small.sets, small.ways, (large, huge))
+}
+
 // Sends the buffer of this size direct. It needs room for 80 entries.
 fn Pair.go_direct(edit self, size: PageSize? = none) {
   mapped = size else :small
@@ -299,35 +334,12 @@ fn Pair.go_direct(edit self, size: PageSize? = none) {
   }
 }
 
-// Fills a buffer several times over, from far-apart regions that include the first and last pages.
-fn compare_under_pressure(take pair: Pair, edit rng: Rng) {
-  Config { sets, ways, .. } = pair.machine.config
-  var pool = [0, page_count - 1].list()
-  for _ in 0..20 + rng.below(150) {
-    pool.push((rng.below(4) << 50) + rng.below(100) * sets + rng.below(min(sets, 128 / ways)))
-  }
-
-  for _ in 0..2000 {
-    page = pool[rng.below(1 + rng.below(pool.size))]
-    space = Space(rng.below(3))
-    if pair.machine.running(0) is none and rng.below(20) == 0 { pair.switch_to(0, space) }
-    match rng.below(1000) {
-      0 => pair.unmap_all(space)
-      1..=3 => pair.go_idle(0)
-      4..=6 => pair.unmap(space, page, rng.below(400))
-      7..=20 => pair.switch_to(0, space)
-      21..=45 => pair.unmap(space, page, rng.below(9))
-      46..=90 => pair.complete(0, space)
-      else => pair.access(0, page)
-    }
-
-    pair.compare_cores()
-  }
-}
-
 test "it agrees with the plain version on buffers of real sizes" (seed: u64) {
   var rng = random.new(seed)
-  for (sets, ways) in real_shapes { compare_under_pressure(one_core(sets, ways), edit rng) }
+  for (sets, ways) in real_shapes {
+    pair = one_core(sets, ways)
+    compare_under(pair, small_pages(pair.machine.config, edit rng), edit rng)
+  }
 }
 
 test "it agrees with the plain version once many hot pages have made a buffer go direct" (
@@ -337,47 +349,15 @@ test "it agrees with the plain version once many hot pages have made a buffer go
   for (sets, ways) in [(1, 80), (8, 10)] {
     var pair = one_core(sets, ways)
     pair.go_direct()
-    compare_under_pressure(pair, edit rng)
-  }
-}
-
-// Each size has more mappings than most buffers have entries, in three regions that overlap a
-// little.
-fn compare_sizes_under_pressure(take pair: Pair, edit rng: Rng, retires: Bool = false) {
-  pool = List.filled_by(60 + rng.below(400), _ => {
-    size = PageSize.all[rng.below(3)]
-    number = rng.below(150) + if size == :small { 0 } else { rng.below(2) * 512 }
-    page = number * size.pages + rng.below(size.pages)
-    (if rng.below(8) == 0 { page_count - 1 - page } else { page }, size)
-  })
-
-  for _ in 0..2000 {
-    (page, size) = pool[rng.below(1 + rng.below(pool.size))]
-    space = Space(rng.below(2))
-    if pair.machine.running(0) is none and rng.below(20) == 0 { pair.switch_to(0, space) }
-    match rng.below(1000) {
-      0 => pair.unmap_all(space)
-      1..=3 => pair.go_idle(0)
-      4..=6 => pair.unmap(space, page, rng.below(600), PageSize.all[rng.below(3)])
-      7..=15 => pair.switch_to(0, space)
-      16..=40 => pair.unmap(space, page, rng.below(3), PageSize.all[rng.below(3)])
-      41..=80 => pair.complete(0, space)
-      81..=120 => pair.access(0, page)
-      121..=123 if retires => pair.retire(space)
-      else => pair.access(0, page, size)
-    }
-
-    pair.compare_cores()
+    compare_under(pair, small_pages(pair.machine.config, edit rng), edit rng)
   }
 }
 
 test "it agrees with the plain version on all three sizes, in buffers of real sizes" (seed: u64) {
   var rng = random.new(seed)
-  compare_sizes_under_pressure(one_core(16, 4), edit rng)
-  shapes = real_shapes.map(((sets, ways)) => BufferShape { sets, ways })
+  compare_under(one_core(16, 4), all_sizes(edit rng), edit rng)
   for _ in 0..3 {
-    [small, large, huge] = rng.sample(shapes, 3) else panic("there are more than three shapes")
-    compare_sizes_under_pressure(one_core(small.sets, small.ways, (large, huge)), edit rng)
+    compare_under(one_core_of_drawn_shapes(edit rng), all_sizes(edit rng), edit rng)
   }
 }
 
@@ -389,7 +369,7 @@ test "it agrees with the plain version once a buffer of larger entries has gone 
   for size in [PageSize.large, PageSize.huge] {
     var pair = one_core(16, 4, (shape, shape))
     pair.go_direct(size)
-    compare_sizes_under_pressure(pair, edit rng)
+    compare_under(pair, all_sizes(edit rng), edit rng)
   }
 }
 
@@ -397,43 +377,21 @@ test "it agrees with the plain version as spaces are retired from buffers of rea
   seed: u64,
 ) {
   var rng = random.new(seed)
-  shapes = real_shapes.map(((sets, ways)) => BufferShape { sets, ways })
-  for _ in 0..2 {
-    [small, large, huge] = rng.sample(shapes, 3) else panic("there are more than three shapes")
-    pair = one_core(small.sets, small.ways, (large, huge))
-    compare_sizes_under_pressure(pair, edit rng, retires: true)
-  }
-
   var direct = one_core(1, 80)
   direct.go_direct()
-  compare_sizes_under_pressure(direct, edit rng, retires: true)
-}
-
-fn compare_on_many(edit rng: Rng, retires: Bool) {
-  for (core_count, tags, space_count) in [(130, 2, 4), (64, 8, 10), (5, 9, 12), (2, 40, 60)] {
-    var pair = Pair(Config { cores: core_count, tags })
-    names = List.filled_by(space_count, at => Space(if at == 0 { 0 } else { rng.next() }))
-    for _ in 0..2000 {
-      core = rng.below(core_count)
-      space = names[rng.below(names.size)]
-      match rng.below(500) {
-        0 => pair.unmap_all(space)
-        1..=30 => pair.go_idle(core)
-        31..=200 => pair.switch_to(core, space)
-        201..=240 => pair.unmap(space, rng.below(4), rng.below(3))
-        241..=280 => pair.complete(core, space)
-        281..=320 if retires => pair.retire(space)
-        else => pair.access(core, rng.below(4))
-      }
-    }
-
-    pair.compare_cores()
+  for pair in [one_core_of_drawn_shapes(edit rng), one_core_of_drawn_shapes(edit rng), direct] {
+    compare_under(pair, all_sizes(edit rng).with_retirements(3), edit rng)
   }
 }
 
 test "it agrees with the plain version on many cores, tags and spaces" (seed: u64) {
   var rng = random.new(seed)
-  for retires in [false, true] { compare_on_many(edit rng, retires) }
+  for (core_count, tags, space_count) in [(130, 2, 4), (64, 8, 10), (5, 9, 12), (2, 40, 60)] {
+    workload = many_spaces(space_count, edit rng)
+    config = Config { cores: core_count, tags }
+    compare_under(Pair(config), workload, edit rng)
+    compare_under(Pair(config), workload.with_retirements(80), edit rng)
+  }
 }
 
 // The buffer's own clock has 16 bits. It runs out on a hit, a miss or a fault, depending on the
