@@ -1,13 +1,14 @@
-// All the entries of a buffer that's too large for its slots. The slots hold copies of those that
-// were wanted lately, and while an entry has a copy, only the copy's time is kept up to date.
+// All the entries of a buffer that's too large for its slots.
 //
-// When too many pages are hot for that to pay, the store goes direct for a while. It then makes no
-// copies, and a hit finds its entry by a table of guesses that's large enough for all of them.
+// It has two modes, and src/mode.stet chooses between them. While it's copying, the slots hold
+// copies of the entries that were wanted lately, and only the copy's time is kept up to date. While
+// it's direct, the slots are empty, and a hit finds its entry by a guess.
 part proofs/store
 
 import masks { bitmask_x16, clear_first_set_bit, first_set_bit }
 import ./addresses { Frame }
 import ./keys { KeyRange, empty_key, hash_of }
+import ./mode { Mode }
 import ./slots { Slot, Slots, slot_count }
 
 // An entry's position is a u32.
@@ -24,11 +25,6 @@ const group = 16
 
 // The mark of a way that holds nothing.
 const vacant: u8 = 0
-
-// It goes direct once hits have searched this many groups between two rewinds of the slots' clock.
-// With up to 16 ways, that's one use in 16. It tries copies again after this many rewinds.
-const search_budget = 4096
-const direct_rewinds = 32
 
 // With this many, few entries have to share a guess.
 const guesses_per_entry = 8
@@ -47,12 +43,14 @@ pub type Store {
   entries: List<Entry>,
   filled: Size = 0,  // The entries from here on are stale or blank.
 
+  // These two are for copying.
   next_slot: Slot = 0,                             // Copies take the slots in turn.
   originals: [u32; slot_count] = [0; slot_count],  // The position of each slot's entry.
 
-  searched: Int = 0,    // How much of the budget is spent.
-  direct_for: Int = 0,  // The rewinds until copies are tried again, or 0 if they're in use.
-  guesses: List<u32>,   // Positions. It isn't touched until the store first goes direct.
+  mode: Mode = Mode(),
+
+  // These two are for going direct.
+  guesses: List<u32>,  // Positions. It isn't touched until the store first goes direct.
   hash_shift: HashShift,
 } where sets * ways <= max_entries
 
@@ -108,7 +106,7 @@ pub inline fn Store.try_guess(edit self, key: u64, edit slots: Slots) -> Frame? 
     self == old self and slots == old slots
   }
 
-  if @direct_for <= 0 or slots.is_out_of_ticks() { return none }
+  if not @mode.is_direct() or slots.is_out_of_ticks() { return none }
   position = @guesses[@guess_of(key)]
   if position >= @filled { return none }
   edit entry = @entries[position]
@@ -161,8 +159,8 @@ pub inline fn Store.use(edit self, way: Way, edit slots: Slots) -> Frame {
   claim result == (old self).entry(way).frame
 
   if slots.is_out_of_ticks() { @rewind(edit slots) }
-  @searched += @ways.ceil_div(group)
-  if @searched > search_budget and @direct_for == 0 { @go_direct(edit slots) }
+  has_gone_direct = @mode.note_search(@ways.ceil_div(group))
+  if has_gone_direct { @drop_copies(edit slots) }
 
   entry = @entry(way)
   if entry.has_copy(slots) { return slots.use(entry.slot) }
@@ -285,7 +283,7 @@ inline fn Store.put(edit self, way: Way, key: u64, frame: Frame, edit slots: Slo
 
   position = Int(@positions[way])
   slot = @next_slot
-  if @direct_for > 0 {
+  if @mode.is_direct() {
     slots.tick()
     @guesses[@guess_of(key)] = u32(position)
   } else {
@@ -301,24 +299,16 @@ inline fn Store.put(edit self, way: Way, key: u64, frame: Frame, edit slots: Slo
   @entries[position] = Entry { key, frame, last_used: slots.now(), way: u32(way), slot }
 }
 
-// This and rewind are rare, and simd keeps them from being inlined.
-simd fn Store.go_direct(edit self, edit slots: Slots) {
-  claim @has_entries_of(old self) and slots.is_empty()
-
-  @drop_copies(edit slots)
-  @direct_for = direct_rewinds
-}
-
+// This and drop_copies are rare, and simd keeps them from being inlined.
 simd fn Store.rewind(edit self, edit slots: Slots) {
   claim @has_entries_of(old self) and slots.is_empty()
 
   @drop_copies(edit slots)  // Rewinding would lose their order among the other entries.
   slots.rewind()
-  @searched = 0
-  if @direct_for > 0 { @direct_for -= 1 }
+  @mode.note_rewind()
 }
 
-fn Store.drop_copies(edit self, edit slots: Slots) {
+simd fn Store.drop_copies(edit self, edit slots: Slots) {
   claim @has_entries_of(old self) and slots.is_empty()
 
   for slot in 0..slot_count {

@@ -1,5 +1,6 @@
 import /tests/steps { warm_up }
 import ./keys { key_of }
+import ./mode { direct_rewinds }
 
 test "a store goes direct when its copies don't pay, and later tries them again" {
   var store = Store(1, 80), slots = Slots()
@@ -15,6 +16,18 @@ test "a store goes direct when its copies don't pay, and later tries them again"
   expect slots.try_guess(key_of(1, 7)) == 7
 }
 
+test "going direct keeps the order of uses that only the copies had seen" {
+  var store = Store(1, 80), slots = Slots()
+  for number in 0..80 { store.insert(key_of(1, number), u64(number), edit slots) }
+
+  // Entry 16 has the oldest copy. Using it there leaves 17 as the oldest, once 0 to 15 are used.
+  expect slots.try_guess(key_of(1, 16)) == 16
+  while not store.mode.is_direct() { _ = store.use(79, edit slots) }
+  for way in 0..16 { _ = store.use(way, edit slots) }
+  store.insert(key_of(1, 80), 80, edit slots)
+  expect store.find(key_of(1, 16)) is not none and store.find(key_of(1, 17)) is none
+}
+
 test "the drawn tests' warm-up sends a store direct" {
   (mappings, sets, ways) = each((80, 1, 80), (80, 8, 10), (70, 1, 80))
   var store = Store(sets, ways), slots = Slots()
@@ -28,5 +41,5 @@ test "the drawn tests' warm-up sends a store direct" {
     }
   }
 
-  expect store.direct_for > 0
+  expect store.mode.is_direct()
 }

@@ -97,7 +97,7 @@ pub fn retiring_run(seed: u64) -> List<Step> {
 }
 
 // The mappings' numbers to access, in order, so that a buffer with this many ways goes direct (see
-// src/store.stet). They go round more mappings than it has slots, so each hit has to search a set.
+// src/mode.stet). They go round more mappings than it has slots, so each hit has to search a set.
 // src/store.tests checks that this is enough.
 pub fn warm_up(mappings: Size, ways: Size) -> List<Int> {
   require mappings > 64
