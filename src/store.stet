@@ -29,6 +29,15 @@ const vacant: u8 = 0
 // With this many, few entries have to share a guess.
 const guesses_per_entry = 8
 
+// A backward pass reads this many entries ahead, since the host is slow to do so in that direction.
+const prefetch_distance = 128
+
+// Clearing one entry's mark takes about as long as clearing this many marks in a row.
+const marks_per_scattered_clear = 64
+
+// Searching one group takes about as long as passing over this many entries.
+const entries_per_group_search = 4
+
 // It has a copy if its slot still has its key. A new one is all zeros, which is cheapest to make.
 data Entry { key: u64 = 0, frame: Frame = 0, last_used: Int = 0, way: u32 = 0, slot: Slot = 0 }
 
@@ -164,7 +173,7 @@ pub inline fn Store.use(edit self, way: Way, edit slots: Slots) -> Frame {
 
   entry = @entry(way)
   if entry.has_copy(slots) { return slots.use(entry.slot) }
-  @put(way, entry.key, entry.frame, edit slots)
+  @touch(@positions[way], edit slots)
   entry.frame
 }
 
@@ -189,14 +198,16 @@ pub inline fn Store.insert(edit self, key: u64, frame: Frame, edit slots: Slots)
   prove every at, entry in @entries { at >= @filled or entry.key != key }
 
   start = @set_start(key)
-  way = @find_vacancy(start) else @choose_victim(start, edit slots)
+  way = @find_vacancy(start) else @make_room(start, edit slots)
   if @marks[way] == vacant {
     @positions[way] = u32(@filled)
     @filled += 1
   }
 
   @marks[way] = mark_of(key)
-  @put(way, key, frame, edit slots)
+  position = @positions[way]
+  @entries[position] = Entry { key, frame, way: u32(way) }
+  @touch(position, edit slots)
 }
 
 // However long the range, this costs about one pass over the entries at most.
@@ -241,7 +252,7 @@ pub inline fn Store.remove_range(edit self, range: KeyRange, edit slots: Slots) 
         not (position <= done < @filled and range.has(entry.key))
       }
 
-      @entries.prefetch(position - 128)  // The host is slow to read ahead in this direction.
+      @entries.prefetch(position - prefetch_distance)
       if range.has(@entries[position].key) { @remove(position, edit slots) }
     }
   }
@@ -258,8 +269,7 @@ pub fn Store.clear(edit self) {
     every frame: Frame { not @holds(key, frame) }
   }
 
-  // It takes about as long to clear one entry's mark as 64 in a row.
-  if @marks.size <= @filled * 64 {
+  if @marks.size <= @filled * marks_per_scattered_clear {
     @marks.fill(vacant)
   } else {
     for position in 0..@filled { @vacate(@entries[position].way) }
@@ -268,35 +278,39 @@ pub fn Store.clear(edit self) {
   @filled = 0
 }
 
-// Writes a way's entry, counts a use of it, and makes it quick to find again.
-inline fn Store.put(edit self, way: Way, key: u64, frame: Frame, edit slots: Slots) {
-  spec at = Int((old @positions)[way])
+// Counts a use of an entry that has no copy, and makes it quick to find again.
+inline fn Store.touch(edit self, position: Position, edit slots: Slots) {
+  proved require @has_originals_of(slots), position < @filled, @lacks_copy_of(position, slots)
+  claim @has_originals_of(slots) and @has_entries_of(old self)
 
-  proved require @has_originals_of(slots), way < @positions.size, @positions[way] < @filled
-  proved require every slot in 0..slot_count {
-    slots.keys[slot] == empty_key or @originals[slot] != @positions[way]
-  }
-
-  claim @has_originals_of(slots) and @has_ways_of(old self) and at < @entries.size
-  claim @entries[at].key == key and @entries[at].frame == frame and @entries[at].way == way
-  claim every other, entry in @entries { other == at or entry.is_same_as((old @entries)[other]) }
-
-  position = Int(@positions[way])
-  slot = @next_slot
   if @mode.is_direct() {
-    slots.tick()
-    @guesses[@guess_of(key)] = u32(position)
+    @record_guess(position, edit slots)
   } else {
-    // To save a branch, an empty slot's time goes to the entry that's about to be overwritten.
-    original = Int(@originals[slot])
-    displaced = if slots.is_empty_at(slot) { position } else { original }
-    @entries[displaced].last_used = slots.time_of(slot)
-    @originals[slot] = u32(position)
-    @next_slot = (slot + 1) % slot_count
-    slots.put(slot, key, frame)
+    @make_copy(position, edit slots)
   }
 
-  @entries[position] = Entry { key, frame, last_used: slots.now(), way: u32(way), slot }
+  @entries[position].last_used = slots.now()
+}
+
+inline fn Store.record_guess(edit self, position: Position, edit slots: Slots) {
+  slots.tick()
+  @guesses[@guess_of(@entries[position].key)] = u32(position)
+}
+
+// The copy displaces the one in the next slot, whose time goes back to its own entry.
+inline fn Store.make_copy(edit self, position: Position, edit slots: Slots) {
+  slot = @next_slot
+  Entry { key, frame, .. } = @entries[position]
+
+  // To save a branch, an empty slot's time goes to this entry, which is about to get a new one.
+  original = Int(@originals[slot])
+  displaced = if slots.is_empty_at(slot) { position } else { original }
+  @entries[displaced].last_used = slots.time_of(slot)
+
+  @entries[position].slot = slot
+  @originals[slot] = u32(position)
+  @next_slot = (slot + 1) % slot_count
+  slots.put(slot, key, frame)
 }
 
 // This and drop_copies are rare, and simd keeps them from being inlined.
@@ -339,13 +353,15 @@ inline fn Store.find_vacancy(self, start: Way) -> Way? {
   }
 }
 
-// Returns the way of a full set's least recently used entry, and drops its copy so that it can be
-// overwritten where it is.
-simd fn Store.choose_victim(edit self, start: Way, edit slots: Slots) -> Way {
+// Makes room in a full set. Returns the way of its least recently used entry, and drops that
+// entry's copy, so that it can be overwritten where it is.
+simd fn Store.make_room(edit self, start: Way, edit slots: Slots) -> Way {
   proved require @is_valid(slots), every way in start..start + @ways { @is_live(way) }
   claim @is_valid(slots) and @has_entries_of(old self)
   claim start <= result < start + @ways and not @entry(result).has_copy(slots)
 
+  // The entry that looks oldest may have been used since, through its copy. A pass that finds such
+  // an entry brings its time up to date, which can happen at most once for each slot.
   for _ in 0..=slot_count {
     var oldest = 0, least = Int.max_value()
     for at, position in @positions[start..start + @ways] {
@@ -364,7 +380,7 @@ simd fn Store.choose_victim(edit self, start: Way, edit slots: Slots) -> Way {
     }
   }
 
-  panic("each pass that doesn't choose brings one more copy's entry up to date")
+  panic("more entries had copies than there are slots")
 }
 
 // The last entry moves into the gap. Its guess goes stale, which costs its next hit a search.
@@ -398,11 +414,11 @@ inline fn Store.vacate(edit self, way: Way) {
   @marks[way] = vacant
 }
 
-// Whether searching for each of the range's keys costs less than a pass over the entries. It takes
-// about as long to search a group as to pass four entries.
+// Whether searching for each of the range's keys costs less than a pass over the entries.
 inline fn Store.is_quicker_to_search(self, range: KeyRange) -> Bool {
   count = range.end - range.start
-  count <= u64(@filled) and count * u64(@ways.ceil_div(group)) * 4 <= u64(@filled)
+  count <= u64(@filled)
+    and count * u64(@ways.ceil_div(group)) * entries_per_group_search <= u64(@filled)
 }
 
 inline fn Store.entry(self, way: Way) -> edit Entry { @entries[@positions[way]] }

@@ -58,6 +58,12 @@ spec fn Store.has_originals_of(self, slots: Slots) -> Bool {
   }
 }
 
+spec fn Store.lacks_copy_of(self, position: Int, slots: Slots) -> Bool {
+  every slot in 0..slot_count {
+    slots.keys[slot] == empty_key or @originals[slot] != position
+  }
+}
+
 // Whether only times, copies and guesses differ.
 spec fn Store.has_entries_of(self, other: Store) -> Bool {
   @has_ways_of(other)
