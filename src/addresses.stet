@@ -40,13 +40,14 @@ pub data Mapping { frame: Frame, size: PageSize }
 // The simulator's own name for an address space, such as a process id or a page table's address.
 pub type Space = distinct u64
 
-// Marks the entries of one address space in one core's buffer. 0 is kept for empty entries.
+// Marks the entries of one address space in one core's buffers. A key has room for one more than
+// max_tag, which src/keys.stet keeps for empty entries and idle cores.
 pub type Tag = Int where 1 <= it <= max_tag
 
 // Consecutive pages, or the numbers of consecutive mappings.
 pub data Span { first: Page, count: Size } where first + count <= page_count
 
-pub fn Span.has(self, page: Int) -> Bool { @first <= page < @first + @count }
+pub fn Span.has(self, number: Int) -> Bool { @first <= number < @first + @count }
 
 // The numbers of the mappings of this size that share a page with a span of pages.
 pub inline fn Span.numbers(self, size: PageSize) -> Span {

@@ -1,7 +1,7 @@
 // One of a core's translation buffers. It's set-associative, and a full set replaces its least
-// recently used entry. It knows nothing of sizes, so a page here is the number of a mapping.
+// recently used entry. It knows nothing of sizes, and goes by the numbers of mappings.
 import ./addresses { Frame, Span, Tag }
-import ./keys { KeyRange, empty_key, page_of, tag_of }
+import ./keys { KeyRange, empty_key, number_of, tag_of }
 import ./reports { SizeCounts }
 import ./slots { Slots, slot_count }
 import ./store { Store, max_entries }
@@ -96,8 +96,10 @@ pub inline fn Buffer.look_up(edit self, key: u64) -> Frame? {
   }
 }
 
-// The same, for a caller that hasn't tried the guess.
-pub inline fn Buffer.find(edit self, key: u64) -> Frame? { @try_guess(key) else @look_up(key) }
+// The same, for a caller that hasn't tried the guess. It counts a use too.
+pub inline fn Buffer.guess_or_look_up(edit self, key: u64) -> Frame? {
+  @try_guess(key) else @look_up(key)
+}
 
 // Stores a translation that look_up didn't find.
 pub inline fn Buffer.insert(edit self, key: u64, frame: Frame) {
@@ -125,16 +127,17 @@ pub inline fn Buffer.insert(edit self, key: u64, frame: Frame) {
   }
 }
 
-// Drops one tag's entries for these pages.
-pub simd fn Buffer.invalidate(edit self, tag: Tag, span: Span) {
+// Drops one tag's entries for the mappings that have these numbers.
+pub simd fn Buffer.invalidate(edit self, tag: Tag, numbers: Span) {
   claim every key: u64 {
     every frame: Frame {
       @holds(key, frame)
-        == ((old self).holds(key, frame) and not (tag_of(key) == tag and span.has(page_of(key))))
+        == ((old self).holds(key, frame)
+          and not (tag_of(key) == tag and numbers.has(number_of(key))))
     }
   }
 
-  range = KeyRange(tag, span)
+  range = KeyRange(tag, numbers)
   match edit @layout {
     :in_slots(_) => @slots.clear_range(range)
     :in_store(store) => store.remove_range(range, edit @slots)
@@ -149,4 +152,4 @@ pub fn Buffer.flush(edit self) {
   if edit @layout is :in_store(store) { store.clear() }
 }
 
-inline fn Shape.set_start(self, key: u64) -> Size { (page_of(key) & (@sets - 1)) * @ways }
+inline fn Shape.set_start(self, key: u64) -> Size { (number_of(key) & (@sets - 1)) * @ways }

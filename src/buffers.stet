@@ -3,7 +3,7 @@
 import ./addresses { Frame, Mapping, Page, PageSize, Span, Tag, max_tag, page_count }
 import ./buffer { Buffer }
 import ./config { BufferShape }
-import ./keys { idle_prefix, key_of, prefix_of, tag_of, with_page }
+import ./keys { idle_prefix, key_of, prefix_of, tag_of, with_number }
 import ./reports { SizeCounts }
 
 pub type Buffers {
@@ -122,8 +122,11 @@ pub inline fn Buffers.look_up(edit self, page: Page) -> Mapping? {
   }
 
   if not @has_larger { return none }
-  if @large.find(@key_for(:large, page)) is some(frame) { return Mapping { frame, size: :large } }
-  Mapping { frame: try @huge.find(@key_for(:huge, page)), size: :huge }
+  if @large.guess_or_look_up(@key_for(:large, page)) is some(frame) {
+    return Mapping { frame, size: :large }
+  }
+
+  Mapping { frame: try @huge.guess_or_look_up(@key_for(:huge, page)), size: :huge }
 }
 
 // Stores the mapping of a page that look_up didn't find.
@@ -194,5 +197,5 @@ pub inline fn Buffers.key_for(self, size: PageSize, page: Page) -> u64 {
   claim if @selected() is some(tag) { result == key_of(tag, size.number_of(page)) }
   claim if @selected() is none { result == idle_prefix }
 
-  with_page(@prefix, size.number_of(page))
+  with_number(@prefix, size.number_of(page))
 }

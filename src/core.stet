@@ -8,7 +8,7 @@ import ./batch { Batch }
 import ./buffers { Buffers }
 import ./config { BufferShape, Config }
 import ./holders { Holders }
-import ./keys { page_of }
+import ./keys { number_of }
 import ./reports { Counts, SizeCounts, SizedAccess, Switch, Work }
 import ./tags { Tags }
 
@@ -73,13 +73,13 @@ simd fn Core.search_or_walk<E>(
   proved require @is_valid()
   claim @is_valid() and @has_accessed(old self)
   claim if succeeds {
-    @running is some(space) and @has_answered(old self, space, page_of(key), result)
+    @running is some(space) and @has_answered(old self, space, number_of(key), result)
   } else {
     identical(self, old self)
   }
 
   space = @running else panic("an idle core can't access memory")
-  page = page_of(key)
+  page = number_of(key)  // A small mapping's number is its page.
   if @buffers.look_up(page) is some(mapping) { return :hit(mapping) }
   mapping = walk(space, page) else {
     @tally.faults += 1
