@@ -12,14 +12,23 @@ import ./keys { number_of }
 import ./reports { Counts, SizeCounts, SizedAccess, Switch, Work }
 import ./tags { Tags }
 
+// What a core counts for itself. Its buffers count the hits and misses.
+data Tally {
+  faults: Int = 0,
+  flushes: Int = 0,
+  invalidations: Int = 0,
+  interrupts_received: Int = 0,
+  deferrals: Int = 0,
+}
+
 pub type Core {
   buffers: Buffers,
   pub readonly running: Space? = none,  // None while the core is idle.
   pub readonly number: Size,
   pub readonly last_tag: Tag,
-  tags: Tags = Tags(),        // The unretired spaces that have run here since the last full flush.
-  backlog: Batch,             // The work that has been put off since the core went idle.
-  tally: Counts = Counts {},  // All but the hits and misses.
+  tags: Tags = Tags(),  // The unretired spaces that have run here since the last full flush.
+  backlog: Batch,       // The work that has been put off since the core went idle.
+  tally: Tally = Tally {},
 }
 
 pub fn Core.new(number: Size, config: Config, large: BufferShape, huge: BufferShape) -> Core {
@@ -40,7 +49,8 @@ pub fn Core.counts(self) -> Counts {
 
   hits = PageSize.all.sum(size => @counts_for(size).hits)
   misses = PageSize.all.sum(size => @counts_for(size).misses)
-  Counts { ..@tally, hits, misses }
+  Tally { faults, flushes, invalidations, interrupts_received, deferrals } = @tally
+  Counts { hits, misses, faults, flushes, invalidations, interrupts_received, deferrals }
 }
 
 pub fn Core.counts_for(self, size: PageSize) -> SizeCounts { @buffers.counts(size) }
