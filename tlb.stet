@@ -373,6 +373,7 @@ pub simd fn Machine.complete(edit self, core: Int, space: Space) -> ignorable Sh
   batch = @batches.swap_remove(space) else return shootdown
   if batch.work == :nothing { return shootdown }
 
+  // It's simd so that it can call Buffer.invalidate for each core without testing the host again.
   targets = @holders.of(space)
   count = targets.count()
   var next = 0

@@ -127,7 +127,8 @@ pub inline fn Buffer.insert(edit self, key: u64, frame: Frame) {
   }
 }
 
-// Drops one tag's entries for the mappings that have these numbers.
+// Drops one tag's entries for the mappings that have these numbers. It's simd so that the
+// slots' marks, or a group of the store's, are compared by the host's best vector instructions.
 pub simd fn Buffer.invalidate(edit self, tag: Tag, numbers: Span) {
   claim every key: u64 {
     every frame: Frame {

@@ -109,6 +109,7 @@ pub inline fn Slots.find(self, key: u64, start: Size, ways: Size) -> Slot? {
     }
   }
 
+  // Four ways is the default shape, and four keys take less work to compare than all 64 marks.
   if ways == 4 {
     for way in 0..4 {
       if @keys[start + way] == key { return Slot(u8(start + way)) }
@@ -137,6 +138,8 @@ pub inline fn Slots.find(self, key: u64, start: Size, ways: Size) -> Slot? {
 pub inline fn Slots.oldest(self, start: Size, ways: Size) -> Slot {
   claim if ways >= 1 and start + ways <= slot_count { start <= result < start + ways }
 
+  // With a fixed count, the default four ways need no loop, and a single set of all the slots is
+  // compared as vectors.
   var least = u32.max_value()
   if ways == 4 {
     least = min(min(@rank(start), @rank(start + 1)), min(@rank(start + 2), @rank(start + 3)))
@@ -202,6 +205,7 @@ pub fn Slots.clear_all(edit self) {
 }
 
 // Turns the clock back. The slots' times keep their order among themselves, but not their values.
+// It's simd because it compares every pair of times, and is too rare to be worth inlining.
 pub simd fn Slots.rewind(edit self) {
   claim @has_entries_of(old self)
 

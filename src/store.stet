@@ -313,7 +313,7 @@ inline fn Store.make_copy(edit self, position: Position, edit slots: Slots) {
   slots.put(slot, key, frame)
 }
 
-// This and drop_copies are rare, and simd keeps them from being inlined.
+// This is rare, and simd keeps it from being inlined into every hit and miss.
 simd fn Store.rewind(edit self, edit slots: Slots) {
   claim @has_entries_of(old self) and slots.is_empty()
 
@@ -322,6 +322,7 @@ simd fn Store.rewind(edit self, edit slots: Slots) {
   @mode.note_rewind()
 }
 
+// Gives each copy's time back to its entry. This is rare too, and is simd for the same reason.
 simd fn Store.drop_copies(edit self, edit slots: Slots) {
   claim @has_entries_of(old self) and slots.is_empty()
 
@@ -355,6 +356,7 @@ inline fn Store.find_vacancy(self, start: Way) -> Way? {
 
 // Makes room in a full set. Returns the way of its least recently used entry, and drops that
 // entry's copy, so that it can be overwritten where it is.
+// It's simd only to keep its loops from being inlined into every miss, whatever the buffer's shape.
 simd fn Store.make_room(edit self, start: Way, edit slots: Slots) -> Way {
   proved require @is_valid(slots), every way in start..start + @ways { @is_live(way) }
   claim @is_valid(slots) and @has_entries_of(old self)
