@@ -1,20 +1,20 @@
 // One of a core's translation buffers. It's set-associative, and a full set replaces its least
 // recently used entry. It knows nothing of sizes, and goes by the numbers of mappings.
 import ./addresses { Frame, Span, Tag }
+import ./config { BufferShape }
 import ./keys { KeyRange, empty_key, number_of, tag_of }
 import ./reports { SizeCounts }
 import ./slots { Slots, slot_count }
-import ./store { Store, max_entries }
+import ./store { Store }
 
-type Few = Int where 1 <= it <= slot_count
-data Shape { sets: Few, ways: Few } where sets * ways <= slot_count
+type SlotShape = BufferShape where it.sets * it.ways <= slot_count
 
 // If they fit, the entries are the slots themselves, one set after another.
-type Layout = in_slots(Shape) | in_store(Store)
+type Layout = in_slots(SlotShape) | in_store(Store)
 
 pub type Buffer { slots: Slots = Slots(), inserted: Int = 0, layout: Layout }
   claim match @layout {
-    :in_slots(shape) => shape.has_each_in_its_set(@slots)
+    :in_slots(shape) => has_each_in_its_set(@slots, shape)
     :in_store(store) => store.is_valid(@slots)
   }
 
@@ -38,20 +38,17 @@ pub spec fn Buffer.holds_same_as(self, other: Buffer) -> Bool {
 }
 
 // So a search of a key's set can't miss it.
-spec fn Shape.has_each_in_its_set(self, slots: Slots) -> Bool {
+spec fn has_each_in_its_set(slots: Slots, shape: SlotShape) -> Bool {
   every slot, key in slots.keys {
-    key == empty_key or @set_start(key) <= slot < @set_start(key) + @ways
+    key == empty_key or set_start(shape, key) <= slot < set_start(shape, key) + shape.ways
   }
 }
 
-pub fn Buffer.new(sets: Size, ways: Size) -> Buffer {
-  require sets.is_power_of_two(), ways >= 1, sets * ways <= max_entries
+pub fn Buffer.new(shape: BufferShape) -> Buffer {
   claim every key: u64 { result.lacks(key) }
 
-  fits = sets * ways <= slot_count
-  Buffer {
-    layout: if fits { :in_slots(Shape { sets, ways }) } else { :in_store(Store(sets, ways)) },
-  }
+  fits = shape.sets * shape.ways <= slot_count
+  Buffer { layout: if fits { :in_slots(shape) } else { :in_store(Store(shape)) } }
 }
 
 // Each use is a hit or a miss, so a hit needs no count of its own.
@@ -88,7 +85,7 @@ pub inline fn Buffer.look_up(edit self, key: u64) -> Frame? {
 
   match edit @layout {
     :in_slots(shape) => {
-      slot = try @slots.find(key, shape.set_start(key), shape.ways)
+      slot = try @slots.find(key, set_start(shape, key), shape.ways)
       if @slots.is_out_of_ticks() { @slots.rewind() }
       @slots.use(slot)
     }
@@ -121,7 +118,7 @@ pub inline fn Buffer.insert(edit self, key: u64, frame: Frame) {
   match edit @layout {
     :in_slots(shape) => {
       if @slots.is_out_of_ticks() { @slots.rewind() }
-      @slots.put(@slots.oldest(shape.set_start(key), shape.ways), key, frame)
+      @slots.put(@slots.oldest(set_start(shape, key), shape.ways), key, frame)
     }
     :in_store(store) => store.insert(key, frame, edit @slots)
   }
@@ -153,4 +150,6 @@ pub fn Buffer.flush(edit self) {
   if edit @layout is :in_store(store) { store.clear() }
 }
 
-inline fn Shape.set_start(self, key: u64) -> Size { (number_of(key) & (@sets - 1)) * @ways }
+inline fn set_start(shape: SlotShape, key: u64) -> Size {
+  (number_of(key) & (shape.sets - 1)) * shape.ways
+}

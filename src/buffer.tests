@@ -1,8 +1,10 @@
 import ./addresses { max_tag, page_count }
 import ./keys { key_of }
 
+fn empty_buffer(sets: Size, ways: Size) -> Buffer { Buffer(BufferShape { sets, ways }) }
+
 test "a full set replaces the entry that was used longest ago" {
-  var buffer = Buffer(2, 2)
+  var buffer = empty_buffer(2, 2)
   for number in [0, 1, 2] { buffer.insert(key_of(1, number), u64(100 + number)) }
   expect buffer.look_up(key_of(1, 0)) == 100
   buffer.insert(key_of(1, 4), 104)
@@ -13,12 +15,12 @@ test "a full set replaces the entry that was used longest ago" {
 }
 
 test "an empty entry isn't taken for page 0" {
-  var buffer = Buffer(1, each(1, 100))
+  var buffer = empty_buffer(1, each(1, 100))
   expect buffer.look_up(key_of(each(1, max_tag), 0)) is none
 }
 
 test "invalidating all of a tag's pages leaves the tags next to it alone" {
-  var buffer = Buffer(each(4, 32), 4)
+  var buffer = empty_buffer(each(4, 32), 4)
   tags = [max_tag - 2, max_tag - 1, max_tag]
   numbers = [0, page_count - 1]
   for tag in tags {
@@ -36,7 +38,7 @@ test "invalidating all of a tag's pages leaves the tags next to it alone" {
 }
 
 test "a span drops its own pages and no others" {
-  var buffer = Buffer(4, each(3, 30))
+  var buffer = empty_buffer(4, each(3, 30))
   for number in 0..12 { buffer.insert(key_of(1, number), 7) }
   span = Span { first: each(0..6), count: each(0..7) }
   buffer.invalidate(1, span)
@@ -46,7 +48,7 @@ test "a span drops its own pages and no others" {
 }
 
 test "a span that crosses a round number drops the pages on both sides" {
-  var buffer = Buffer(4, each(4, 30))
+  var buffer = empty_buffer(4, each(4, 30))
   low = each(1 << 16, 1 << 32) - 6
   for number in low..low + 12 { buffer.insert(key_of(1, number), 7) }
   span = Span { first: low + 3, count: each(2, 3, 4, 1 << 16, 1 << 17) }
@@ -59,7 +61,7 @@ test "a span that crosses a round number drops the pages on both sides" {
 test "a tag's entries are all dropped, whether the buffer is nearly empty or full" {
   (sets, ways) = each((64, 4), (4, 64))
   count = each(1, 2, 8, 9, 32, 33, 128)
-  var buffer = Buffer(sets, ways)
+  var buffer = empty_buffer(sets, ways)
   for number in 0..count {
     for tag in [1, 2] { buffer.insert(key_of(tag, number), 7) }
   }
@@ -74,7 +76,7 @@ test "a tag's entries are all dropped, whether the buffer is nearly empty or ful
 }
 
 test "a flush empties every way, whether the buffer is nearly empty or full" {
-  var buffer = Buffer(64, 4)
+  var buffer = empty_buffer(64, 4)
   count = each(0, 1, 4, 5, 256)
   for number in 0..count { buffer.insert(key_of(1, number), 7) }
   buffer.flush()

@@ -65,11 +65,7 @@ pub spec fn Buffers.selected(self) -> Tag? {
 pub fn Buffers.new(small: BufferShape, large: BufferShape, huge: BufferShape) -> Buffers {
   claim result.selected() is none and result.is_empty()
 
-  Buffers {
-    small: Buffer(small.sets, small.ways),
-    large: Buffer(large.sets, large.ways),
-    huge: Buffer(huge.sets, huge.ways),
-  }
+  Buffers { small: Buffer(small), large: Buffer(large), huge: Buffer(huge) }
 }
 
 // Sets the tag that accesses use. With none, their keys match nothing, so a hit needn't test for

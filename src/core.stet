@@ -37,7 +37,7 @@ pub fn Core.new(number: Size, config: Config, large: BufferShape, huge: BufferSh
   claim result.interrupts_received() == 0 and result.last_tag == config.tags
 
   Core {
-    buffers: Buffers(BufferShape { sets: config.sets, ways: config.ways }, large, huge),
+    buffers: Buffers(config.small_shape(), large, huge),
     number,
     last_tag: config.tags,
     backlog: Batch(config.max_invalidations),

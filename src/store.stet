@@ -7,18 +7,15 @@ part proofs/store
 
 import masks { bitmask_x16, clear_first_set_bit, first_set_bit }
 import ./addresses { Frame }
+import ./config { BufferShape, max_entries }
 import ./keys { KeyRange, empty_key, hash_of }
 import ./mode { Mode }
 import ./slots { Slot, Slots, slot_count }
-
-// An entry's position is a u32.
-pub const max_entries = 1 << 32
 
 // Ways are numbered through the whole buffer, one set after another.
 type Way = Int where 0 <= it < max_entries
 type Position = Int where 0 <= it < max_entries
 type HashShift = Int where 8 <= it < 64
-type Extent = Int where 1 <= it <= max_entries
 
 // How many marks are compared at once.
 const group = 16
@@ -42,8 +39,7 @@ const entries_per_group_search = 4
 data Entry { key: u64 = 0, frame: Frame = 0, last_used: Int = 0, way: u32 = 0, slot: Slot = 0 }
 
 pub type Store {
-  sets: Extent,
-  ways: Extent,
+  shape: BufferShape,
   marks: List<u8>,  // A byte of the hash of each way's key, and then a group that stays vacant.
   positions: List<u32>,  // Where each way's entry is.
 
@@ -61,7 +57,7 @@ pub type Store {
   // These two are for going direct.
   guesses: List<u32>,  // Positions. It isn't touched until the store first goes direct.
   hash_shift: HashShift,
-} where sets * ways <= max_entries
+}
 
 // Whether it has this translation.
 pub spec fn Store.holds(self, key: u64, frame: Frame) -> Bool {
@@ -85,8 +81,7 @@ pub spec fn Store.holds_same_as(self, other: Store) -> Bool {
   }
 }
 
-pub fn Store.new(sets: Size, ways: Size) -> Store {
-  require sets.is_power_of_two()
+pub fn Store.new(shape: BufferShape) -> Store {
   claim every slots: Slots {
     if slots.is_empty() { result.is_valid(slots) }
   }
@@ -95,14 +90,15 @@ pub fn Store.new(sets: Size, ways: Size) -> Store {
     every frame: Frame { not result.holds(key, frame) }
   }
 
-  hash_bits = u64(sets * ways * guesses_per_entry - 1).bit_width()
+  capacity = shape.sets * shape.ways
+  hash_bits = u64(capacity * guesses_per_entry - 1).bit_width()
 
   // Every list has its full size from the start, so no access allocates, even in a copy.
-  entries = List.filled(sets * ways, Entry {})
+  entries = List.filled(capacity, Entry {})
   guesses = List.filled(1 << hash_bits, u32(0))
-  marks = List.filled(sets * ways + group, vacant)
-  positions = List.filled(sets * ways, u32(0))
-  Store { sets, ways, marks, positions, entries, guesses, hash_shift: 64 - hash_bits }
+  marks = List.filled(capacity + group, vacant)
+  positions = List.filled(capacity, u32(0))
+  Store { shape, marks, positions, entries, guesses, hash_shift: 64 - hash_bits }
 }
 
 // This is all of a usual direct hit. If it returns none, nothing has changed.
@@ -158,7 +154,7 @@ pub inline fn Store.find(self, key: u64) -> Way? {
     }
 
     at += group
-    if at >= start + @ways { return none }
+    if at >= start + @shape.ways { return none }
   }
 }
 
@@ -168,7 +164,7 @@ pub inline fn Store.use(edit self, way: Way, edit slots: Slots) -> Frame {
   claim result == (old self).entry(way).frame
 
   if slots.is_out_of_ticks() { @rewind(edit slots) }
-  has_gone_direct = @mode.note_search(@ways.ceil_div(group))
+  has_gone_direct = @mode.note_search(@shape.ways.ceil_div(group))
   if has_gone_direct { @drop_copies(edit slots) }
 
   entry = @entry(way)
@@ -337,11 +333,11 @@ simd fn Store.drop_copies(edit self, edit slots: Slots) {
 
 inline fn Store.find_vacancy(self, start: Way) -> Way? {
   claim if result is some(way) {
-    start <= way < start + @ways and way < @marks.size and not @is_live(way)
+    start <= way < start + @shape.ways and way < @marks.size and not @is_live(way)
   }
 
   claim if result is none {
-    every way in start..start + @ways { @is_live(way) }
+    every way in start..start + @shape.ways { @is_live(way) }
   }
 
   var at = start
@@ -349,7 +345,7 @@ inline fn Store.find_vacancy(self, start: Way) -> Way? {
     marks = @marks[at..at + group]
     vacancies = bitmask_x16(lane => marks[lane] == vacant)
     at += vacancies.trailing_zeros()  // A whole group, if there are none.
-    if at >= start + @ways { return none }
+    if at >= start + @shape.ways { return none }
     if vacancies != 0 { return at }
   }
 }
@@ -358,15 +354,15 @@ inline fn Store.find_vacancy(self, start: Way) -> Way? {
 // entry's copy, so that it can be overwritten where it is.
 // It's simd only to keep its loops from being inlined into every miss, whatever the buffer's shape.
 simd fn Store.make_room(edit self, start: Way, edit slots: Slots) -> Way {
-  proved require @is_valid(slots), every way in start..start + @ways { @is_live(way) }
+  proved require @is_valid(slots), every way in start..start + @shape.ways { @is_live(way) }
   claim @is_valid(slots) and @has_entries_of(old self)
-  claim start <= result < start + @ways and not @entry(result).has_copy(slots)
+  claim start <= result < start + @shape.ways and not @entry(result).has_copy(slots)
 
   // The entry that looks oldest may have been used since, through its copy. A pass that finds such
   // an entry brings its time up to date, which can happen at most once for each slot.
   for _ in 0..=slot_count {
     var oldest = 0, least = Int.max_value()
-    for at, position in @positions[start..start + @ways] {
+    for at, position in @positions[start..start + @shape.ways] {
       time = @entries[position].last_used
       oldest = if time < least { at } else { oldest }
       least = min(least, time)
@@ -420,12 +416,12 @@ inline fn Store.vacate(edit self, way: Way) {
 inline fn Store.is_quicker_to_search(self, range: KeyRange) -> Bool {
   count = range.end - range.start
   count <= u64(@filled)
-    and count * u64(@ways.ceil_div(group)) * entries_per_group_search <= u64(@filled)
+    and count * u64(@shape.ways.ceil_div(group)) * entries_per_group_search <= u64(@filled)
 }
 
 inline fn Store.entry(self, way: Way) -> edit Entry { @entries[@positions[way]] }
 
-inline fn Store.set_start(self, key: u64) -> Way { Int(key & u64(@sets - 1)) * @ways }
+inline fn Store.set_start(self, key: u64) -> Way { Int(key & u64(@shape.sets - 1)) * @shape.ways }
 
 fn Store.guess_of(self, key: u64) -> Int { Int(hash_of(key) >> @hash_shift) }
 

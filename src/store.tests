@@ -3,7 +3,7 @@ import ./keys { key_of }
 import ./mode { direct_rewinds }
 
 test "a store goes direct when its copies don't pay, and later tries them again" {
-  var store = Store(1, 80), slots = Slots()
+  var store = Store(BufferShape { sets: 1, ways: 80 }), slots = Slots()
   for number in 0..80 { store.insert(key_of(1, number), u64(number), edit slots) }
   for time in 0..1000 { expect store.use(time % 80, edit slots) == u64(time % 80) }
   expect store.use(7, edit slots) == 7
@@ -17,7 +17,7 @@ test "a store goes direct when its copies don't pay, and later tries them again"
 }
 
 test "going direct keeps the order of uses that only the copies had seen" {
-  var store = Store(1, 80), slots = Slots()
+  var store = Store(BufferShape { sets: 1, ways: 80 }), slots = Slots()
   for number in 0..80 { store.insert(key_of(1, number), u64(number), edit slots) }
 
   // Entry 16 has the oldest copy. Using it there leaves 17 as the oldest, once 0 to 15 are used.
@@ -30,7 +30,7 @@ test "going direct keeps the order of uses that only the copies had seen" {
 
 test "the drawn tests' warm-up sends a store direct" {
   (mappings, sets, ways) = each((80, 1, 80), (80, 8, 10), (70, 1, 80))
-  var store = Store(sets, ways), slots = Slots()
+  var store = Store(BufferShape { sets, ways }), slots = Slots()
   for number in warm_up(mappings, ways) {
     key = key_of(1, number)
     if slots.try_guess(key) is not none { continue }

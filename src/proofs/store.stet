@@ -2,7 +2,7 @@
 part of store
 
 spec fn Store.has_its_sizes(self) -> Bool {
-  @positions.size == @sets * @ways
+  @positions.size == @shape.sets * @shape.ways
     and @marks.size == @positions.size + group
     and @entries.size == @positions.size
     and @filled <= @entries.size
@@ -32,7 +32,7 @@ spec fn Store.entries_are_in_their_sets(self) -> Bool {
         and entry.way < @positions.size
         and @is_live(entry.way)
         and @positions[entry.way] == position
-        and @set_start(entry.key) <= entry.way < @set_start(entry.key) + @ways
+        and @set_start(entry.key) <= entry.way < @set_start(entry.key) + @shape.ways
     }
   }
 }
@@ -75,8 +75,7 @@ spec fn Entry.is_same_as(self, other: Entry) -> Bool {
 }
 
 spec fn Store.has_ways_of(self, other: Store) -> Bool {
-  @sets == other.sets
-    and @ways == other.ways
+  @shape == other.shape
     and @marks == other.marks
     and @positions == other.positions
     and @filled == other.filled
