@@ -12,22 +12,25 @@ const search_budget = 4096
 // It tries copies again after this many rewinds.
 pub const direct_rewinds = 32
 
-pub type Mode =
-  | copying(Int)  // How many groups have been searched since the last rewind.
-  | direct(Int)   // How many rewinds are left.
+// As a variant, this would cost each hit an instruction or two.
+pub type Mode {
+  searched: Int = 0,      // The groups that have been searched since the last rewind.
+  rewinds_left: Int = 0,  // Until copies are tried again, or 0 while they're in use.
+}
 
-pub fn Mode.new() -> Mode { :copying(0) }
+pub fn Mode.new() -> Mode { Mode {} }
 
-pub inline fn Mode.is_direct(self) -> Bool { self is :direct(_) }
+pub inline fn Mode.is_direct(self) -> Bool { @rewinds_left > 0 }
 
 // Counts a hit that had to search this many groups. Returns true if that sends the store direct.
 pub inline fn Mode.note_search(edit self, groups: Size) -> Bool {
-  :copying(earlier) = self else return false
-  searched = earlier + groups
-  self = if searched > search_budget { :direct(direct_rewinds) } else { :copying(searched) }
-  @is_direct()
+  @searched += groups
+  if @searched <= search_budget or @is_direct() { return false }
+  @rewinds_left = direct_rewinds
+  true
 }
 
 pub fn Mode.note_rewind(edit self) {
-  self = if self is :direct(left) and left > 1 { :direct(left - 1) } else { :copying(0) }
+  @searched = 0
+  if @is_direct() { @rewinds_left -= 1 }
 }

@@ -202,7 +202,10 @@ pub inline fn Store.insert(edit self, key: u64, frame: Frame, edit slots: Slots)
 
   @marks[way] = mark_of(key)
   position = @positions[way]
-  @entries[position] = Entry { key, frame, way: u32(way) }
+  edit entry = @entries[position]
+  entry.key = key
+  entry.frame = frame
+  entry.way = u32(way)
   @touch(position, edit slots)
 }
 
