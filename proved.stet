@@ -225,6 +225,19 @@ fn did_flush(shootdown: Shootdown, from: Int, core: Int) -> Bool {
     or shootdown.interrupts.any(sent => sent.to == core and sent.work == :flush)
 }
 
+// Machine.complete speaks of the entries of each size. This shows what a caller can draw from that.
+pub fn complete_for_any_size(edit machine: Machine, core: Int, space: Space) {
+  // No core gains a translation, or can use one of a page that was unmapped.
+  claim every used: Translation {
+    if machine.can_use(used) {
+      (old machine).can_use(used)
+        and not (used.space == space and (old machine).is_unmapping(space, used.page))
+    }
+  }
+
+  machine.complete(core, space)
+}
+
 // This is how README.md ends a process.
 pub fn end_process(edit machine: Machine, core: Int, space: Space) -> Shootdown {
   // No batch is left open, and no core works, is interrupted or puts work off.

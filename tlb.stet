@@ -287,6 +287,8 @@ pub fn Machine.unmap_all(edit self, space: Space) {
 // Has a core complete all of the space's unmappings, after which no core can use their old
 // translations. Change the page table first, or the next walk will load them again.
 pub simd fn Machine.complete(edit self, core: Int, space: Space) -> ignorable Shootdown {
+  spec work = (old self).pending_work(space)
+
   require @has_core(core)
 
   // No core can use an entry that has an unmapped page, for any of its pages, even if it's idle.
@@ -302,12 +304,9 @@ pub simd fn Machine.complete(edit self, core: Int, space: Space) -> ignorable Sh
     }
   }
 
-  // So no core can use an unmapped page. Other spaces' batches stay open.
-  claim every used: Translation {
-    if @can_use(used) {
-      (old self).can_use(used)
-        and not (used.space == space and (old self).is_unmapping(space, used.page))
-    }
+  // This space's batch is closed, and other spaces' batches stay open as they were.
+  claim every other: Space {
+    @pending_work(other) == if other == space { :nothing } else { (old self).pending_work(other) }
   }
 
   claim every other: Space {
@@ -316,32 +315,25 @@ pub simd fn Machine.complete(edit self, core: Int, space: Space) -> ignorable Sh
     }
   }
 
-  // The work that's reported is the batch's, and an empty batch disturbs nobody.
-  claim result.local_work == :nothing or result.local_work == (old self).pending_work(space)
-  claim every sent in result.interrupts { sent.work == (old self).pending_work(space) }
-  claim if (old self).pending_work(space) == :nothing {
+  // An empty batch disturbs nobody. Nor does that of a space that no core has run, such as one that
+  // has just been retired.
+  claim if work == :nothing
+      or every other in 0..@cores.size { not (old self).has_run(other, space) } {
     result == Shootdown {} and identical(@cores, old @cores)
   }
 
-  // Nor does the batch of a space that no core has run, such as one that has just been retired.
-  claim if every other in 0..@cores.size { not (old self).has_run(other, space) } {
-    result == Shootdown {} and identical(@cores, old @cores)
-  }
-
-  claim every other: Space {
-    @pending_work(other) == if other == space { :nothing } else { (old self).pending_work(other) }
-  }
-
-  // Only a busy core that has run the space is interrupted, and only once.
+  // The work that's reported is the batch's.
+  claim result.local_work == :nothing or result.local_work == work
   claim every sent in result.interrupts {
-    (old self).has_run(sent.to, space)
-      and (old self).running(sent.to) is not none
-      and sent.to != core
-      and sent.from == core
-      and sent.space == space
+    sent == Interrupt { from: core, to: sent.to, space, work }
   }
 
-  claim is_in_order(result.interrupts)
+  // Only another core that's busy and has run the space is interrupted, and only once.
+  claim every sent in result.interrupts {
+    sent.to != core and (old self).is_busy(sent.to) and (old self).has_run(sent.to, space)
+  }
+
+  claim is_ascending(result.interrupts.map(sent => sent.to))
 
   // The report agrees with the counts, and no busy core is disturbed without being reported.
   claim every other in 0..@cores.size {
@@ -350,10 +342,9 @@ pub simd fn Machine.complete(edit self, core: Int, space: Space) -> ignorable Sh
   }
 
   claim every other in 0..@cores.size {
-    other == core
-      or (old self).running(other) is none
-      or has_interrupt(result, other)
-      or identical(@cores[other], (old @cores)[other])
+    if other != core and (old self).is_busy(other) and not has_interrupt(result, other) {
+      identical(@cores[other], (old @cores)[other])
+    }
   }
 
   // Each core goes on as it was, and forgets what it has run exactly when a flush is reported.
@@ -388,7 +379,7 @@ pub simd fn Machine.complete(edit self, core: Int, space: Space) -> ignorable Sh
       }
     }
 
-    invariant is_in_order(shootdown.interrupts)
+    invariant is_ascending(shootdown.interrupts.map(sent => sent.to))
     invariant every sent in shootdown.interrupts {
       sent == Interrupt { from: core, to: sent.to, space, work: batch.work } and 0 <= sent.to < next
     }
@@ -407,7 +398,7 @@ pub simd fn Machine.complete(edit self, core: Int, space: Space) -> ignorable Sh
 
     next = holder + 1
     edit target = @cores[holder]
-    if target.running is none {
+    if not target.is_busy() {
       target.put_off(batch)
       if shootdown.deferred.is_empty() { shootdown.deferred.reserve(count) }
       shootdown.deferred.push(holder)
@@ -572,14 +563,8 @@ spec fn has_grown_by(count: Int, before: Work, after: Work, config: Config) -> B
   if total == 0 { after == :nothing } else { after is :invalidate(listed) and listed == total }
 }
 
-spec fn is_in_order(interrupts: [Interrupt]) -> Bool {
-  every at, sent in interrupts {
-    every earlier in 0..at { interrupts[earlier].to < sent.to }
-  }
-}
-
 spec fn Machine.is_busy(self, core: Int) -> Bool {
-  0 <= core < @cores.size and @cores[core].running is not none
+  0 <= core < @cores.size and @cores[core].is_busy()
 }
 
 spec fn Machine.has_no_more_than(self, other: Machine) -> Bool {

@@ -44,6 +44,8 @@ pub fn Core.new(number: Size, config: Config, large: BufferShape, huge: BufferSh
   }
 }
 
+pub inline fn Core.is_busy(self) -> Bool { @running is not none }
+
 pub fn Core.counts(self) -> Counts {
   claim result.interrupts_received == @interrupts_received()
 
@@ -149,7 +151,7 @@ pub fn Core.retire(edit self, space: Space, edit holders: Holders) {
 
 // An idle core can't use its entries, so the work can wait for the switch that wakes it.
 pub fn Core.put_off(edit self, batch: Batch) {
-  require @running is none
+  require not @is_busy()
   claim @has_no_more_than(old self) and @is_clear_of(batch)
 
   @tally.deferrals += 1
@@ -381,11 +383,10 @@ spec fn Core.has_accessed(self, other: Core) -> Bool {
 
 // Whether it's what the other core becomes by doing its share of a shootdown, or putting that off.
 pub spec fn Core.has_taken(self, batch: Batch, other: Core, is_completing: Bool) -> Bool {
-  is_busy = other.running is not none
-  interrupts = if is_busy and not is_completing { 1 } else { 0 }
+  interrupts = if other.is_busy() and not is_completing { 1 } else { 0 }
   @has_no_more_than(other)
     and @is_clear_of(batch)
     and @running == other.running
-    and @has_run_as(other, is_busy and batch.work == :flush)
+    and @has_run_as(other, other.is_busy() and batch.work == :flush)
     and @interrupts_received() == other.interrupts_received() + interrupts
 }
