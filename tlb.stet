@@ -8,9 +8,10 @@ pub module
 import ./src/addresses { Run }
 import ./src/batch { Batch }
 import ./src/config as configs
-import ./src/core { Core }
+import ./src/core { Core, are_in_step }
 import ./src/holders { Holders, is_ascending }
 import ./src/reports
+import ./src/shootdown { shoot_down }
 
 pub type Config = configs.Config
 pub type BufferShape = configs.BufferShape
@@ -286,7 +287,7 @@ pub fn Machine.unmap_all(edit self, space: Space) {
 
 // Has a core complete all of the space's unmappings, after which no core can use their old
 // translations. Change the page table first, or the next walk will load them again.
-pub simd fn Machine.complete(edit self, core: Int, space: Space) -> ignorable Shootdown {
+pub fn Machine.complete(edit self, core: Int, space: Space) -> ignorable Shootdown {
   spec work = (old self).pending_work(space)
 
   require @has_core(core)
@@ -360,57 +361,9 @@ pub simd fn Machine.complete(edit self, core: Int, space: Space) -> ignorable Sh
     }
   }
 
-  var shootdown = Shootdown {}
-  batch = @batches.swap_remove(space) else return shootdown
-  if batch.work == :nothing { return shootdown }
-
-  // It's simd so that it can call Buffer.invalidate for each core without testing the host again.
-  targets = @holders.of(space)
-  count = targets.count()
-  var next = 0
-  while targets.first_from(next) is some(holder) {
-    decreases @cores.size - next
-    invariant are_in_step(@cores, @holders) and @cores.size == old @cores.size
-    invariant every other, now in @cores {
-      if other < next and targets.has(other) {
-        now.has_taken(batch, (old @cores)[other], other == core)
-      } else {
-        identical(now, (old @cores)[other])
-      }
-    }
-
-    invariant is_ascending(shootdown.interrupts.map(sent => sent.to))
-    invariant every sent in shootdown.interrupts {
-      sent == Interrupt { from: core, to: sent.to, space, work: batch.work } and 0 <= sent.to < next
-    }
-
-    invariant every other: Int {
-      has_interrupt(shootdown, other)
-        == (other < next and targets.has(other) and other != core and (old self).is_busy(other))
-    }
-
-    invariant shootdown.local_work
-      == if core < next and targets.has(core) and (old self).is_busy(core) {
-        batch.work
-      } else {
-        :nothing
-      }
-
-    next = holder + 1
-    edit target = @cores[holder]
-    if not target.is_busy() {
-      target.put_off(batch)
-      if shootdown.deferred.is_empty() { shootdown.deferred.reserve(count) }
-      shootdown.deferred.push(holder)
-    } else if holder == core {
-      target.apply(batch, edit @holders)
-      shootdown.local_work = batch.work
-    } else {
-      target.interrupt(batch, edit @holders)
-      if shootdown.interrupts.is_empty() { shootdown.interrupts.reserve(count) }
-      shootdown.interrupts.push(Interrupt { from: core, to: holder, space, work: batch.work })
-    }
-  }
+  batch = @batches.swap_remove(space) else return Shootdown {}
+  if batch.work == :nothing { return Shootdown {} }
+  shootdown = shoot_down(edit @cores, edit @holders, core, space, batch)
 
   prove every other, now in @cores { now.has_no_more_than((old @cores)[other]) }
 
@@ -589,11 +542,4 @@ spec fn Machine.differs_only_at(self, core: Int, other: Machine) -> Bool {
     and every number in 0..@cores.size {
       number == core or identical(@cores[number], other.cores[number])
     }
-}
-
-// A space's holders are exactly the cores that have a tag for it.
-spec fn are_in_step(cores: [Core], holders: Holders) -> Bool {
-  every number, core in cores {
-    core.number == number and core.is_valid() and core.is_listed_in(holders)
-  }
 }

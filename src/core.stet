@@ -286,6 +286,13 @@ pub spec fn Core.is_listed_in(self, holders: Holders) -> Bool {
   every space: Space { holders.has(space, @number) == @has_run(space) }
 }
 
+// A space's holders are exactly the cores that have a tag for it.
+pub spec fn are_in_step(cores: [Core], holders: Holders) -> Bool {
+  every number, core in cores {
+    core.number == number and core.is_valid() and core.is_listed_in(holders)
+  }
+}
+
 // Whether it can use only what the other core could.
 pub spec fn Core.has_no_more_than(self, other: Core) -> Bool {
   every space: Space {
