@@ -2,9 +2,10 @@
 import sim
 import tasks
 import tlb {
-  Access, BufferShape, Config, Counts, Frame, Interrupt, Machine, Mapping, Page, PageSize,
-  Shootdown, Space, Switch, Tag, Work, page_count,
+  BufferShape, Config, Counts, Interrupt, Machine, Mapping, PageSize, Shootdown, Space, Switch, Tag,
+  Work, page_count,
 }
+import ./helpers { shoot, touch }
 
 const a = Space(1)
 const b = Space(2)
@@ -19,17 +20,6 @@ fn Machine.run(edit self, core: Int, spaces: [Space]) -> ignorable List<Switch> 
   spaces.map(space => @switch_to(core, space))
 }
 
-// Accesses a page, which the page table now maps to this frame.
-fn Machine.touch(edit self, core: Int, page: Page, frame: Frame?) -> Access {
-  @access(core, page, (_, _) => frame)
-}
-
-// Has core 0 unmap some pages and complete that.
-fn Machine.shoot(edit self, space: Space, first: Page, count: Size = 1) -> Shootdown {
-  @unmap(space, first, count)
-  @complete(0, space)
-}
-
 fn without_work(tags: [Tag], generation: Int = 0) -> List<Switch> {
   tags.map(tag => Switch { tag, generation, work: :nothing })
 }
@@ -37,10 +27,10 @@ fn without_work(tags: [Tag], generation: Int = 0) -> List<Switch> {
 test "a tag is used again" {
   var machine = Machine(Config { cores: 1, tags: 3 })
   expect machine.run(0, [a, b, c, a]) == without_work([1, 2, 3, 1])
-  expect machine.touch(0, 5, 60) == :miss(60)
+  expect touch(edit machine, 0, 5, 60) == :miss(60)
   expect machine.retire(b) == [0]
   expect machine.run(0, [d, a]) == without_work([2, 1])
-  expect machine.touch(0, 5, none) == :hit(60)
+  expect touch(edit machine, 0, 5, none) == :hit(60)
   expect machine.counts(0).flushes == 0
   expect machine.switch_to(0, e) == Switch { tag: 1, generation: 1, work: :flush }
 }
@@ -67,22 +57,22 @@ test "every holder gives its tag back, and the number's batches then pass it by"
   for core in 0..4 { expect machine.counts(core) == Counts {} }
 
   expect machine.switch_to(3, b).tag == 2
-  expect machine.shoot(b, 5)
+  expect shoot(edit machine, b, 5)
     == Shootdown { interrupts: [Interrupt { from: 0, to: 3, space: b, work: :invalidate(1) }] }
 }
 
 test "a sleeping core still reports the work that it put off" {
   var machine = Machine(Config { cores: 2 })
   machine.run(1, [a])
-  expect machine.touch(1, 5, 60) == :miss(60) and machine.touch(1, 6, 61) == :miss(61)
+  expect touch(edit machine, 1, 5, 60) == :miss(60) and touch(edit machine, 1, 6, 61) == :miss(61)
   machine.run(1, [b])
   machine.go_idle(1)
-  expect machine.shoot(b, 5, 2) == Shootdown { deferred: [1] }
-  expect machine.shoot(a, 5) == Shootdown { deferred: [1] }
+  expect shoot(edit machine, b, 5, 2) == Shootdown { deferred: [1] }
+  expect shoot(edit machine, a, 5) == Shootdown { deferred: [1] }
   expect machine.retire(b) == [1]
   expect machine.switch_to(1, each(c, b)) == Switch { tag: 2, generation: 0, work: :invalidate(3) }
   expect machine.switch_to(1, a).work == :nothing
-  expect machine.touch(1, 5, 62) == :miss(62) and machine.touch(1, 6, none) == :hit(61)
+  expect touch(edit machine, 1, 5, 62) == :miss(62) and touch(edit machine, 1, 6, none) == :hit(61)
   expect machine.counts(1) == Counts { hits: 1, misses: 3, invalidations: 3, deferrals: 2 }
 }
 
@@ -90,7 +80,7 @@ test "a flush afterwards frees each tag once" {
   var machine = Machine(Config { cores: 1, tags: 3 })
   machine.run(0, [a, b, c])
   machine.retire(a)
-  expect machine.shoot(c, 0, 33) == Shootdown { local_work: :flush }
+  expect shoot(edit machine, c, 0, 33) == Shootdown { local_work: :flush }
   expect machine.run(0, [d, e, c]) == without_work([2, 3, 1], generation: 1)
   expect machine.switch_to(0, f) == Switch { tag: 1, generation: 2, work: :flush }
 }
@@ -118,11 +108,11 @@ test "a space can be retired only once no core is running it" {
 test "a thousand jobs cost a server nothing" {
   var machine = Machine(Config { cores: 1, tags: 2 })
   machine.switch_to(0, a)
-  for page in 0..64 { _ = machine.touch(0, page, 60) }
+  for page in 0..64 { _ = touch(edit machine, 0, page, 60) }
   for job in 100..1100 {
     expect machine.run(0, [Space(job), a]) == without_work([2, 1])
     machine.retire(Space(job))
-    for page in 0..64 { _ = machine.touch(0, page, 60) }
+    for page in 0..64 { _ = touch(edit machine, 0, page, 60) }
   }
 
   expect machine.counts(0) == Counts { misses: 64, hits: 64_000 }
@@ -143,20 +133,20 @@ test "neither the tag's next owner nor the number's sees an old entry" {
   machine.go_idle(0)
   machine.retire(a)
   expect machine.run(0, [each(a, b)]) == without_work([tags])
-  for page in pages { expect machine.touch(0, page, none) == :fault }
+  for page in pages { expect touch(edit machine, 0, page, none) == :fault }
 }
 
 test "a retired space's places are filled before a live entry is replaced" {
   ways = each(4, 100)
   var machine = Machine(Config { cores: 1, sets: 1, ways })
   machine.switch_to(0, a)
-  _ = machine.touch(0, 0, 60)
+  _ = touch(edit machine, 0, 0, 60)
   machine.switch_to(0, b)
-  for page in 1..ways { _ = machine.touch(0, page, 70) }
+  for page in 1..ways { _ = touch(edit machine, 0, page, 70) }
   machine.switch_to(0, a)
   machine.retire(b)
-  for page in 1..ways { expect machine.touch(0, page, 61) == :miss(61) }
-  expect machine.touch(0, 0, none) == :hit(60)
+  for page in 1..ways { expect touch(edit machine, 0, page, 61) == :miss(61) }
+  expect touch(edit machine, 0, 0, none) == :hit(60)
 }
 
 test "an open batch stays open, and reaches the number's next owner" {
@@ -165,15 +155,15 @@ test "an open batch stays open, and reaches the number's next owner" {
   machine.unmap(a, 5)
   machine.retire(a)
   machine.switch_to(1, a)
-  expect machine.touch(1, 5, 60) == :miss(60)
+  expect touch(edit machine, 1, 5, 60) == :miss(60)
   expect machine.complete(0, a).interrupts.map(sent => sent.work) == [:invalidate(1)]
-  expect machine.touch(1, 5, none) == :fault
+  expect touch(edit machine, 1, 5, none) == :fault
 }
 
 test "completing a batch straight after retiring disturbs no core, and spares the next owner" {
   var machine = Machine(Config { cores: 2 })
   machine.run(1, [b, a])
-  expect machine.touch(1, 5, 60) == :miss(60)
+  expect touch(edit machine, 1, 5, 60) == :miss(60)
   machine.unmap_all(b)
   machine.retire(b)
   is_completed = each(true, false)
@@ -181,16 +171,16 @@ test "completing a batch straight after retiring disturbs no core, and spares th
 
   machine.run(1, [b, a])
   work: Work = if is_completed { :invalidate(1) } else { :flush }
-  expect machine.shoot(b, 9)
+  expect shoot(edit machine, b, 9)
     == Shootdown { interrupts: [Interrupt { from: 0, to: 1, space: b, work }] }
-  expect machine.touch(1, 5, 61) == if is_completed { :hit(60) } else { :miss(61) }
+  expect touch(edit machine, 1, 5, 61) == if is_completed { :hit(60) } else { :miss(61) }
 }
 
 test "a flush that was put off for a retired space still happens" {
   var machine = Machine(Config { cores: 2 })
   machine.run(1, [a, b])
   machine.go_idle(1)
-  expect machine.shoot(b, 0, 33).deferred == [1]
+  expect shoot(edit machine, b, 0, 33).deferred == [1]
   machine.retire(b)
   expect machine.switch_to(1, c) == Switch { tag: 1, generation: 1, work: :flush }
 }
