@@ -217,4 +217,4 @@ Where the proofs stop:
   - when an idle core's backlog becomes a flush, and how many invalidations it reports on waking
   - a switch's generation, its tag after a flush, the `deferred` list, that `local_work` reports single invalidations, and how each count but `interrupts_received` goes up
 
-tests/model.tests compares every result, count and call of the walk with a plain version, for all three sizes and buffers of many shapes. tests/rules.tests checks rules 1 to 5 and 7 to 9 of NOTES.md as a simulator would, on random runs, and on every run of six steps in three small worlds. tests/sizes.tests has worked cases of large and huge pages, and tests/retire.tests of retiring. test/large.stet tries 16,384 cores, two million spaces with and without retiring them, a million entries of each size, an unmapping of 2^32 huge pages, and runs of eight million steps against a plain buffer. test/limits.sh runs bench/limits.stet, which has worked cases of a 65,536 × 16 buffer, and checks the 20 µs on unmappings, retirements and flushes that it draws for buffers of many shapes and pasts.
+tests/model.tests compares every result, count and call of the walk with a plain version, for all three sizes and buffers of many shapes. tests/rules.tests checks rules 1 to 5 and 7 to 9 of NOTES.md as a simulator would, on random runs, and on every run of six steps in three small worlds. tests/sizes.tests has worked cases of large and huge pages, and tests/retire.tests of retiring. test/large.stet tries 16,384 cores, two million spaces with and without retiring them, a million entries of each size, an unmapping of 2^32 huge pages, and runs of eight million steps against a plain buffer. test/limits.sh runs tests/timed/limits.stet, which has worked cases of a 65,536 × 16 buffer, and checks the 20 µs on unmappings, retirements and flushes that it draws for buffers of many shapes and pasts.

@@ -1,10 +1,7 @@
 // Runs the package at sizes that are too slow for an ordinary test.
 import random
 import tlb { BufferShape, Config, Frame, Machine, Mapping, PageSize, Space, page_count }
-
-fn insist(holds: Bool, rule: Str) {
-  if not holds { panic("broken: {rule}") }
-}
+import ./support/checks { insist }
 
 fn many_cores() {
   cores = 16_384
@@ -122,7 +119,7 @@ fn many_larger_entries(size: PageSize) {
 }
 
 // The most single invalidations that a batch can have, each of a huge page.
-fn longest_run(ways: Size) {
+fn longest_unmapping(ways: Size) {
   count = 1 << 32
   shape = BufferShape { sets: 8, ways }
   var machine = Machine(Config { cores: 1, sets: 8, ways, max_invalidations: count }, shape, shape)
@@ -146,7 +143,7 @@ fn longest_run(ways: Size) {
 }
 
 // The hot pages grow and shrink, so that a large buffer goes direct and back, over many rewinds.
-fn long_run(sets: Size, ways: Size) {
+fn compare_with_plain_buffer(sets: Size, ways: Size) {
   var machine = Machine(Config { cores: 1, sets, ways }), rng = random.new(1), hits = 0
   var plain = List.filled(sets, List<(Int, Frame)>())  // The least recently used is first.
   machine.switch_to(0, Space(1))
@@ -174,12 +171,15 @@ fn long_run(sets: Size, ways: Size) {
 }
 
 fn main() {
-  for (sets, ways) in [(16, 4), (8, 7), (1, 64), (2, 40), (128, 12)] { long_run(sets, ways) }
+  for (sets, ways) in [(16, 4), (8, 7), (1, 64), (2, 40), (128, 12)] {
+    compare_with_plain_buffer(sets, ways)
+  }
+
   many_cores()
   many_spaces()
   many_retirements()
   for size in PageSize.all { large_retirement(size) }
   large_buffer_and_batch()
   for size in [PageSize.large, PageSize.huge] { many_larger_entries(size) }
-  for ways in [4, 100] { longest_run(ways) }
+  for ways in [4, 100] { longest_unmapping(ways) }
 }

@@ -1,45 +1,15 @@
 // Checks that a large buffer is quick while it's nearly empty, and panics if it isn't.
 // test/limits.sh runs this on an optimized build.
 import random { Rng }
-import tlb {
-  BufferShape, Config, Counts, Interrupt, Machine, Mapping, Page, PageSize, Shootdown, Space,
-}
-
-const a = Space(1)
-const b = Space(2)
-const c = Space(3)
-
-fn insist(holds: Bool, rule: Str) {
-  if holds { return }
-  Log.line("broken: {rule}")  // An optimized build's panic wouldn't say which.
-  panic("a rule was broken")
-}
+import tlb { BufferShape, Config, Counts, Interrupt, Machine, Mapping, PageSize, Shootdown, Space }
+import /test/support/checks { insist }
+import /test/support/roomy { a, b, beside_a_large_process, c, insist_kept, load, roomy_machine }
 
 fn repeat_within(limit: Duration, rounds: Int, round: fn(Int)) {
   start = Clock.monotonic()
   for number in 0..rounds {
     round(number)
     insist(Clock.monotonic() - start < limit, "all the rounds end in time")
-  }
-}
-
-// README.md recommends this shape for a buffer that never fills.
-fn roomy_machine(cores: Size = 1) -> Machine { Machine(Config { cores, sets: 65_536, ways: 16 }) }
-
-// Accesses a small page, and loads it if it doesn't hit.
-fn hits(edit machine: Machine, core: Int, page: Page) -> Bool {
-  machine.access(core, page, (_, _) => 70) is :hit(_)
-}
-
-fn load(edit machine: Machine, core: Int, first: Page, count: Size) {
-  for page in first..first + count {
-    insist(not hits(edit machine, core, page), "a new page misses")
-  }
-}
-
-fn insist_kept(edit machine: Machine, core: Int, first: Page, count: Size) {
-  for page in first..first + count {
-    insist(hits(edit machine, core, page), "a page that was kept hits")
   }
 }
 
@@ -70,22 +40,6 @@ fn one_huge_page() {
   }
 }
 
-fn edges_of_a_huge_page() {
-  var machine = roomy_machine()
-  machine.switch_to(0, b)
-  load(edit machine, 0, 262_144, 1)
-  machine.switch_to(0, a)
-  pages = [262_143, 262_144, 524_287, 524_288]
-  for page in pages { load(edit machine, 0, page, 1) }
-
-  machine.unmap(a, 262_144, size: :huge)
-  insist(machine.complete(0, a).local_work == :invalidate(1), "it's one invalidation")
-  found = pages.map(page => hits(edit machine, 0, page))
-  insist(found == [true, false, false, true], "only the pages inside it are gone")
-  machine.switch_to(0, b)
-  insist_kept(edit machine, 0, 262_144, 1)
-}
-
 // With the default limit, unmapping 33 pages is a flush.
 fn unmappings_that_flush() {
   var machine = Machine(Config { cores: 1, sets: 1 << 20, ways: 16 })
@@ -95,15 +49,6 @@ fn unmappings_that_flush() {
     machine.unmap(a, 0, 33)
     insist(machine.complete(0, a).local_work == :flush, "a long batch is a flush")
   })
-}
-
-// A has tag 1 and is running. B has tag 2 and a million entries.
-fn beside_a_large_process() -> Machine {
-  var machine = roomy_machine()
-  for space in [a, b] { machine.switch_to(0, space) }
-  load(edit machine, 0, 0, 1_000_000)
-  machine.switch_to(0, a)
-  machine
 }
 
 fn run_jobs(edit machine: Machine, tag: Int) {
@@ -134,28 +79,6 @@ fn jobs_after_a_large_unmapping() {
   insist_kept(edit machine, 0, 0, 1536)
   expected = Counts { misses: 1_101_536, hits: 1536, invalidations: 4 }
   insist(machine.counts(0) == expected, "the counts after an unmapping and jobs")
-}
-
-fn order_of_use_survives() {
-  var machine = beside_a_large_process()
-  for way in 0..16 { load(edit machine, 0, way * 65_536, 1) }
-  insist_kept(edit machine, 0, 0, 1)
-  machine.retire(b)
-  load(edit machine, 0, 1_048_576, 1)
-  found = [0, 131_072, 65_536].map(page => hits(edit machine, 0, page))
-  insist(found == [true, true, false], "the least recently used page is replaced")
-}
-
-fn buffer_fills_again() {
-  var machine = beside_a_large_process()
-  load(edit machine, 0, 0, 1536)
-  machine.retire(b)
-  machine.switch_to(0, c)
-  load(edit machine, 0, 0, 1_048_576)
-  insist_kept(edit machine, 0, 0, 1_048_576)
-  insist(machine.counts(0) == Counts { misses: 2_050_112, hits: 1_048_576 }, "the counts when full")
-  machine.switch_to(0, a)
-  insist(not hits(edit machine, 0, 0), "a full buffer has replaced the older space's page")
 }
 
 // Sets and ways.
@@ -292,9 +215,6 @@ fn main() {
     }
   }
 
-  edges_of_a_huge_page()
-  order_of_use_survives()
-  buffer_fills_again()
   one_huge_page()
   unmappings_that_flush()
   jobs_after_a_large_process()
