@@ -287,7 +287,7 @@ pub fn Machine.unmap_all(edit self, space: Space) {
 
 // Has a core complete all of the space's unmappings, after which no core can use their old
 // translations. Change the page table first, or the next walk will load them again.
-pub fn Machine.complete(edit self, core: Int, space: Space) -> ignorable Shootdown {
+pub simd fn Machine.complete(edit self, core: Int, space: Space) -> ignorable Shootdown {
   spec work = (old self).pending_work(space)
 
   require @has_core(core)
@@ -363,6 +363,9 @@ pub fn Machine.complete(edit self, core: Int, space: Space) -> ignorable Shootdo
 
   batch = @batches.swap_remove(space) else return Shootdown {}
   if batch.work == :nothing { return Shootdown {} }
+
+  // This function is simd so that the loop, which is inlined here, can call Buffer.invalidate for
+  // each core without testing the host's processor again.
   shootdown = shoot_down(edit @cores, edit @holders, core, space, batch)
 
   prove every other, now in @cores { now.has_no_more_than((old @cores)[other]) }

@@ -6,9 +6,8 @@ import ./holders { Holders, is_ascending }
 import ./reports { Interrupt, Shootdown }
 
 // Has each of the space's holders do the batch's work or put it off, and reports which did what.
-// It's simd so that it can call Buffer.invalidate for each core without testing the host again.
-pub simd fn shoot_down(
-  edit cores: List<Core>,
+pub inline fn shoot_down(
+  edit cores: [Core],
   edit holders: Holders,
   from: Int,
   space: Space,
