@@ -1,7 +1,28 @@
 # tlb
-A Stet package that models the translation buffers (TLBs) of a multiprocessor, for simulator authors. You keep the page tables, and tell it of task switches, accesses and unmappings. It says what hit, what each core had to do, and which cores were interrupted.
+This Stet package models the translation buffers of a multiprocessor, for people who write simulators. A translation buffer, or TLB, is where a core remembers which frame of memory each recently used page maps to. Its entries go stale when a mapping changes, and the package works out what every core has to do about that.
 
-Add it to your project with `stet add PATH/TO/THIS/FOLDER local/tlb`, and then:
+Your simulator keeps the page tables, and tells the package of each task switch, memory access and unmapping. The package tells you which accesses hit, what work each core did, and which cores were interrupted.
+
+## The words it uses
+- A **space** is an address space, such as a process's. You name it with any u64.
+- A **walk** is your own function that looks a page up in your page table. An access **hits** if the core's buffer has the page. Otherwise the package calls your walk, and the access is a **miss** if that finds the page, or a **fault** if it doesn't.
+- A **tag** is a small number that marks one space's entries in one core's buffers, so that they can stay there while other spaces run. Each core has only a few tags, and recycles them.
+- An **invalidation** drops a core's entries for one mapping. A **flush** drops all of its entries, and frees all of its tags.
+- A **generation** is the time from one of a core's flushes to the next. They're numbered from 0.
+- A **batch** holds the unmappings of one space that you've announced, but that the cores haven't yet carried out. Until you **complete** it, they can still use the old translations.
+- A **shootdown** is what completing a batch does. One core interrupts the others that might hold stale entries, and has them drop those. An idle core isn't interrupted, and keeps the work in a **backlog** until it wakes.
+- To **retire** a space is to end it, as when its process exits, and so free its tags.
+
+## A first program
+These commands make a project, and add the package to it.
+
+```sh
+stet new simulator tool empty
+cd simulator
+stet add PATH/TO/THIS/FOLDER local/tlb
+```
+
+Put this program in src/main.stet, and run it with `stet run src/main.stet`. Core 1 loads a page, and core 0 then unmaps it.
 
 ```stet
 import local/tlb { Config, Frame, Machine, Page, Space }
@@ -14,20 +35,28 @@ fn main() {
 
   machine.switch_to(1, editor)
   before = machine.access(1, 7, (space, page) => page_table.get((space, page)))
-  Console.print("{before}")  // miss(42)
+  Console.print("{before}")
 
   page_table.swap_remove((editor, 7))  // Change your table before you complete.
   machine.unmap(editor, 7)
   for sent in machine.complete(0, editor).interrupts {
-    Console.print("{sent.from} interrupts {sent.to}: {sent.work}")  // 0 interrupts 1: invalidate(1)
+    Console.print("{sent.from} interrupts {sent.to}: {sent.work}")
   }
 
   after = machine.access(1, 7, (space, page) => page_table.get((space, page)))
-  Console.print("{after}")  // fault
+  Console.print("{after}")
 }
 ```
 
-demo/main.stet goes on to idle cores, flushes and recycled tags. `stet build demo/main.stet -o tmp/demo && tmp/demo` prints demo/output.txt.
+It prints this.
+
+```text
+miss(42)
+0 interrupts 1: invalidate(1)
+fault
+```
+
+demo/main.stet goes on to idle cores, flushes and recycled tags. In this folder, `stet build demo/main.stet -o tmp/demo && tmp/demo` prints demo/output.txt.
 
 ## Large and huge pages
 A mapping is `:small` (1 page), `:large` (512 pages) or `:huge` (262,144 pages), and starts at a multiple of its size. Page numbers always count small pages. To use the larger sizes, call `access_sized`, whose walk says which size it found.
@@ -95,7 +124,7 @@ fn main() {
 }
 ```
 
-Each core that has a tag for the space gives it back, and drops that space's entries alone, at once, even if it's idle. No core is interrupted, woken or flushed, and no count changes. It takes about 100 ns for each of those cores, or longer if their buffers hold many entries (see Speed).
+Each core that has a tag for the space gives it back, and drops that space's entries alone, at once, even if it's idle. No core is interrupted, woken or flushed, and no count changes. It takes about 100 ns for each of those cores, or longer if their buffers hold many entries (see [Speed and memory](#speed-and-memory)).
 
 The number can be used again at once, and its batches pass a core by until that core runs it again. Work that an idle core has already put off is still reported and counted when it wakes.
 
@@ -119,8 +148,8 @@ Cores are numbered from 0, and start out idle. Page numbers are below 2^52, and 
 
 | Config | Default | Meaning |
 |-|-|-|
-| `cores` | | At least 1. |
-| `sets`, `ways` | 16, 4 | The small buffer's shape. `sets` is a power of two, and there are at most 2^32 entries. A full set replaces its least recently used entry. |
+| `cores` | | The number of cores, which is at least 1. |
+| `sets`, `ways` | 16, 4 | The small buffer has `sets` sets, each of `ways` entries. `sets` is a power of two, `ways` is at least 1, and there are at most 2^32 entries. A full set replaces its least recently used entry. |
 | `tags` | 8 | The tags on each core, from 1 to 4095. A space may have a different tag on each core. |
 | `max_invalidations` | 32 | The most mappings to invalidate singly, up to 2^32. With 0, every batch is a flush. |
 
@@ -140,40 +169,26 @@ A batch is done as single invalidations, or as a full flush if it has more than 
 | is completing the batch | It does the work. |
 | is any other | It's interrupted once, and does the work. |
 
-## Speed
-bench/server.stet simulates a busy server with 64 cores and 400 spaces, where pages are small and 97 in 100 accesses hit. These are rough figures for its 500 million accesses, on a shared x86-64 machine. About 1 s of each time is the simulator's own.
+## Speed and memory
+A simulated server with 64 cores and 400 spaces, in which 97 in 100 accesses hit, gets through 500 million accesses in about 2.5 s. These are rough times for single calls, from an optimized build on a shared x86-64 machine. A shape such as 16 × 4 is the small buffer's sets and ways.
 
-| Sets × ways | Time | The program's memory |
+| Call | With the default 16 × 4 | With a full 128 × 12 |
 |-|-|-|
-| 16 × 4 | 2.3 s | 0.9 MB |
-| 128 × 12 | 2.5 s | 6.8 MB |
-| 1 × 64 | 2.3 s | 0.9 MB |
+| A small hit | 3 ns | 5 ns |
+| A large or a huge hit | 8 or 12 ns | 15 or 21 ns, with 512 such mappings in use |
+| A miss, without your walk | 11 ns | 38 ns |
+| Unmapping and completing a small page, for each core that might hold it | 25 to 50 ns | 25 to 50 ns |
+| The same for a large or a huge page | 45 or 90 ns | 1,300 ns |
+| Retiring a space, for each core that has a tag for it | 100 ns, or 270 ns with 4,096 cores | 1,300 ns |
 
-Each buffer has 64 slots, and a hit usually looks at just one of them. A buffer of up to 64 entries is only those slots. A larger one copies its recent entries into them, or goes around them while too many pages are hot. bench/main.stet times each call:
+A switch takes 27 ns, or 45 ns if it needs a new tag.
 
-| Call | Time |
-|-|-|
-| A small hit | 3 ns, or 5 ns with 1,500 hot pages |
-| A large hit | 8 ns, or 15 ns with 512 hot mappings and a 128 × 12 small buffer |
-| A huge hit | 12 ns, or 21 ns with 512 hot mappings and a 128 × 12 small buffer |
-| A miss in a full set, with 16 × 4, 1 × 64 or 128 × 12 | 11, 23 or 38 ns, plus your walk |
-| A miss in a full set of 1,024 ways | 1,700 ns, plus your walk |
-| A switch | 27 ns, or 45 ns if each needs a new tag |
-| Unmapping and completing a page | 25 to 50 ns for each core that might hold it |
-| The same for a large or a huge page | 45 or 90 ns, or 1,300 ns for either with a full 128 × 12 small buffer |
-| Retiring a space | 100 ns for each core that has a tag for it, or 270 ns each for 4,096 cores |
-| The same with a full 128 × 12 small buffer | 1,300 ns for each core |
-
-A larger hit costs more because it has to rule out a smaller entry first. A core skips its large and huge buffers unless it has loaded one of them since its last flush.
-
-A core takes about 9 KB. A buffer of over 64 entries adds 69 to 101 bytes for each. All of that is allocated at the start, so that an access never has to.
+A core takes about 9 KB, and a buffer of over 64 entries adds 69 to 101 bytes for each entry. All of that is allocated at the start, so that an access never has to allocate.
 
 Three settings cost much more when they're far beyond real hardware's:
-- **`ways`.** A miss, a fault and a hit on a larger size each search a whole set, even an empty one. With 1 × 2^20 that takes 100 µs, so model a buffer that never fills with many sets, such as 65,536 × 16. [Very large buffers](#very-large-buffers) has its times for huge pages and for retiring.
+- **`ways`.** A miss, a fault and a hit on a larger size each search a whole set, even an empty one. A miss in a full set takes 23 ns with 64 ways and 1,700 ns with 1,024, and searching 1 × 2^20 takes 100 µs. So model a buffer that never fills with many sets, such as 65,536 × 16. [Very large buffers](#very-large-buffers) has its times for huge pages and for retiring.
 - **`cores`.** Each space that has a tag takes a bit for every core up to the highest that has run it. With eight spaces of their own each, 4,096 cores take 49 MB in all, 16,384 take 320 MB and 65,536 take 2.8 GB. At 16,384, a shootdown or a switch that needs a tag takes up to 400 ns more.
 - **`max_invalidations`.** An idle core keeps 24 bytes for each `unmap` that it sleeps through, until its backlog passes this limit. With 2^32, a million of them and 63 idle cores take 1.5 GB.
-
-package.counts tells the compiler which branches are usual, which saves a caller about a tenth. After changing the code, take it again with `stet build bench/server.stet --profile --for-package -- tmp/server 30`.
 
 ### Very large buffers
 A long unmapping, a retirement or a flush takes time for the entries that a buffer holds now, of every space. Its empty places and what it once held cost nothing. With up to 16 ways and up to 1,536 entries, each of them averages under 20 µs in each buffer, however many sets that has. These times are for one core, with a 65,536 × 16 small buffer:
@@ -189,7 +204,7 @@ A long unmapping, a retirement or a flush takes time for the entries that a buff
 Dropping many of 1,536 entries can take up to 15 µs if their pages are a power of two apart, such as 256, since their sets then collide in the host's cache.
 
 ## What's proved and what's tested
-These are proved for every `Config`, every shape of buffer and all three sizes. The first four are proved of a simulator with a page table (proved.stet), which may make any calls in any order.
+A test tries some inputs, but a proof covers them all, within the limits that the end of this section gives. The rules below are proved for every `Config`, every shape of buffer and all three sizes. The first four are proved of a simulator with a page table (proved.stet), which may make any calls in any order.
 - **Once an unmapping completes, no core can use the old translation,** even one that slept through it. After you change or remove a mapping, it's enough to unmap **any one of its pages** and complete that, or to retire its space. Until then a hit may give the old mapping. A miss or a fault always gives what your walk finds.
 - **A recycled tag never exposes its previous owner's entries,** whether a flush or a retirement freed it. An access gives only a frame that its own space has, or had, for that page.
 - **A core that hasn't run a space since its last full flush is never interrupted on that space's behalf.** Nor is one that hasn't run it since it was retired.
@@ -204,12 +219,12 @@ The rest are proved of single calls. Your own proofs can use the claims in tlb.s
 - Completing a space's batch straight after retiring it leaves no batch open, and reports no work, interruption or deferral. No core changes.
 - An access never allocates or frees unless your walk does, even in a copy of a machine. You can claim `never allocates` over it.
 
-Where the proofs stop:
-- They cover calls that return. That a valid call doesn't panic is only tested. A call's arguments, and the indexes that aren't proved, are checked at run time.
+### Where the proofs stop
+- The proofs cover calls that return. That a valid call doesn't panic is only tested. A call's arguments, and the indexes that aren't proved, are checked at run time.
 - The rules about `access` and `access_sized` are proved for the walks in this package, which include a page table and one that fails. Your program's proofs check those calls' claims again for your walks.
-- They say what a core mustn't use, and little about what it keeps or reports. So your hit rates and most counts rest on tests. These are **only tested**:
+- The proofs say what a core mustn't use, and little about what it keeps or reports. So your hit rates and most counts rest on tests. These are **only tested**:
   - that a buffer has the shape that you asked for
-  - that a long unmapping, a retirement or a flush takes time only for what a buffer holds now
+  - that a long unmapping, a retirement or a flush takes time only for what a buffer holds now, and meets the 20 µs limit
   - that an entry stays until one of its pages is unmapped, a flush is reported, its space is retired, or a miss replaces it. (It's proved that an invalidation drops only its own space's entries that share a page with it. That a core does only the invalidations you asked for is tested.)
   - that a miss replaces only a full set's least recently used entry, where only the entry that answers an access counts as used, and a retired space's places count as empty
   - that a space's tag stays the same from one switch to the next, unless the core flushes or the space is retired
@@ -217,4 +232,19 @@ Where the proofs stop:
   - when an idle core's backlog becomes a flush, and how many invalidations it reports on waking
   - a switch's generation, its tag after a flush, the `deferred` list, that `local_work` reports single invalidations, and how each count but `interrupts_received` goes up
 
-tests/model.tests compares every result, count and call of the walk with a plain version, for all three sizes and buffers of many shapes. tests/rules.tests checks rules 1 to 5 and 7 to 9 of NOTES.md as a simulator would, on random runs, and on every run of six steps in three small worlds. tests/sizes.tests has worked cases of large and huge pages, and tests/retire.tests of retiring. test/large.stet tries 16,384 cores, two million spaces with and without retiring them, a million entries of each size, an unmapping of 2^32 huge pages, and runs of eight million steps against a plain buffer. test/limits.sh runs tests/timed/limits.stet, which has worked cases of a 65,536 × 16 buffer, and checks the 20 µs on unmappings, retirements and flushes that it draws for buffers of many shapes and pasts.
+## Working on the package
+`stet prove --thorough` checks the proofs, and `stet test --thorough --scripts` runs all of the tests. NOTES.md lists the rules that a change has to keep.
+
+| Where | What it checks |
+|-|-|
+| tlb.tests, tests/sizes.tests and tests/retire.tests | They have worked cases of the main calls, of large and huge pages, and of retiring. |
+| tests/misuse.tests | It checks that a caller's mistake panics. |
+| tests/model.tests | It compares every result, count and call of the walk with a plain version of the package, for all three sizes and buffers of many shapes. |
+| tests/rules.tests | It watches as a simulator would for a stale or foreign translation, a needless or unreported interruption, a needless flush for a tag, and a retirement that disturbs others. It tries random runs, and every run of six steps in three small worlds. |
+| test/large.stet | It tries the largest sizes: 16,384 cores, two million spaces, a million entries of each size, an unmapping of 2^32 huge pages, and runs of eight million steps. |
+| test/roomy_buffer.stet | It has worked cases of a 65,536 × 16 buffer. |
+| tests/timed/limits.stet | It checks the 20 µs limit in buffers of many shapes and pasts. test/limits.sh runs it on an optimized build, against a real clock. |
+
+The times above come from bench/main.stet, which times each call, and bench/server.stet, which is the simulated server.
+
+package.counts tells the compiler which branches are usual, which saves a caller about a tenth of its time. After changing the code, take it again with `stet build bench/server.stet --profile --for-package -- tmp/server 30`.
