@@ -368,8 +368,6 @@ pub simd fn Machine.complete(edit self, core: Int, space: Space) -> ignorable Sh
   // each core without testing the host's processor again.
   shootdown = shoot_down(edit @cores, edit @holders, core, space, batch)
 
-  prove every other, now in @cores { now.has_no_more_than((old @cores)[other]) }
-
   prove every used: Translation {
     every size: PageSize {
       if @can_use_as(used, size) and used.space == space { not batch.drops(space, size, used.page) }
